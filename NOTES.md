@@ -1,0 +1,15 @@
+# Notes
+
+## Open questions
+- **What is "a way to compare" nodes?** It's taken to be a function that gives each node a key, such as its id or its name in lower case. Nodes with equal keys are one node. A key can be hashed, where a bare test for equality would make the lookups quadratic.
+- **What if a successor isn't among the nodes that were listed?** It's a node too, and its own successors are followed, so a build tool can list just its entry points. The graph that can be reached has to be finite.
+- **Which way does the topological order run?** A component comes before those that it points to.
+
+## Rules that must always hold
+1. Every node is in exactly one component, and no component is empty.
+2. Two nodes share a component exactly when each can reach the other.
+3. One component links to another exactly when an edge leads from the one to the other. No link is listed twice.
+4. Links only lead to later components, so they never form a cycle.
+5. A component has an example loop exactly when it has several members, or its one member points to itself. The loop follows real edges, and stays within the component.
+6. Apart from looking up nodes, the work is linear in nodes and edges.
+7. A long chain doesn't overflow the stack.
