@@ -1,0 +1,42 @@
+// Small graphs for the tests, and slow, plain answers about them that share no code with the
+// package.
+
+type NodeCount = Int where 1 <= it <= 12
+
+// What a test generates. Any value stands for a graph, which may have loops and repeated edges.
+pub data Sketch { node_count: NodeCount, arrows: List<(u8, u8)> }
+
+pub fn Sketch.edges(self) -> List<List<Size>> {
+  var edges = List.filled(@node_count, List<Size>())
+  for (from, to) in @arrows { edges[Int(from) % @node_count].push(Int(to) % @node_count) }
+  edges
+}
+
+// Visits each of the 66,067 graphs that have up to four nodes and no repeated edge.
+pub fn each_small_graph(visit: fn([List<Size>])) {
+  for size in 0..=4 {
+    for bits in 0..1 << (size * size) {
+      var edges = List.filled(size, List<Size>())
+      for bit in 0..size * size {
+        if (bits >> bit) & 1 == 1 { edges[bit / size].push(bit % size) }
+      }
+
+      visit(edges)
+    }
+  }
+}
+
+// The fewest edges that lead from one node to another, or none if there's no way.
+pub fn distance(edges: [List<Size>], from: Size, to: Size) -> Int? {
+  var ends: List<Size> = [from]
+  for length in 0..edges.size {
+    if ends.has(to) { return length }
+    ends = Set.of(ends.flat_map(node => edges[node])).keys()
+  }
+
+  none
+}
+
+pub fn reach_each_other(edges: [List<Size>], a: Size, b: Size) -> Bool {
+  distance(edges, a, b) is not none and distance(edges, b, a) is not none
+}
