@@ -1,0 +1,54 @@
+// Builds the graph of components, for a graph whose nodes are numbered from 0.
+import ./tarjan { Partition }
+
+// A largest group of nodes that can all reach each other.
+pub data Component<Node> {
+  members: List<Node>,
+
+  // The positions of the other components that its members point to. Each is listed once, and is
+  // later than this component's own.
+  successors: List<Size>,
+}
+
+pub data Condensation { components: List<Component<Size>>, component_of: List<Size> }
+
+pub fn condense(edges: [List<Size>]) -> Condensation {
+  Partition { count, component_of } = tarjan.partition(edges)
+  var components = List<Component<Size>>(), last_linked_from = List.filled(count, -1)
+  for id, members in group_members(component_of, count) {
+    successors = links(edges, component_of, id, members, edit last_linked_from)
+    components.push(Component { members, successors })
+  }
+
+  Condensation { components, component_of }
+}
+
+// Lists each component's members, in rising order.
+fn group_members(component_of: [Size], count: Size) -> List<List<Size>> {
+  var groups = List.filled(count, List<Size>())
+  for node, id in component_of { groups[id].push(node) }
+  groups
+}
+
+// Lists the other components that component `id` points to. `last_linked_from` has, for each
+// component, the latest one that listed it. That finds a repeat with nothing to search or clear.
+fn links(
+  edges: [List<Size>],
+  component_of: [Size],
+  id: Size,
+  members: [Size],
+  edit last_linked_from: List<Int>,
+) -> List<Size> {
+  var linked = List<Size>()
+  for member in members {
+    for target in edges[member] {
+      other = component_of[target]
+      if other != id and last_linked_from[other] != id {
+        last_linked_from[other] = id
+        linked.push(other)
+      }
+    }
+  }
+
+  linked
+}

@@ -1,0 +1,42 @@
+import ./model { Sketch }
+
+test "many edges between two components make one link" {
+  components = condense([[1, 2, 2], [0, 3], [3], [2]]).components
+  expect components.map(component => component.members) == [[0, 1], [2, 3]]
+  expect components[0].successors == [1] and components[1].successors.is_empty()
+}
+
+test "a link is kept even if a longer way leads to the same component" {
+  components = condense([[1, 2], [2], []]).components
+  expect components[0].successors == [1, 2] and components[1].successors == [2]
+}
+
+test "every small graph is condensed as the model says" {
+  set_time_limit(120s)
+  model.each_small_graph(check_condensation)
+}
+
+test "a generated graph is condensed as the model says" (sketch: Sketch) {
+  check_condensation(sketch.edges())
+}
+
+fn check_condensation(edges: [List<Size>]) {
+  Condensation { components, component_of } = condense(edges)
+  nodes = List.filled_by(edges.size, node => Size(node))
+  expect components.flat_map(component => component.members).sorted() == nodes
+  for id, component in components {
+    expect component.members == nodes.filter(node => component_of[node] == id)
+    check_links(edges, components, id)
+  }
+}
+
+fn check_links(edges: [List<Size>], components: [Component<Size>], id: Size) {
+  targets = components[id].members.flat_map(member => edges[member])
+  var expected = List<Size>()
+  for other, component in components {
+    if other != id and component.members.any(node => targets.has(node)) { expected.push(other) }
+  }
+
+  expect components[id].successors.sorted() == expected
+  expect expected.all(other => other > id)
+}
