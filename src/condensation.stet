@@ -1,4 +1,5 @@
 // Builds the graph of components, for a graph whose nodes are numbered from 0.
+import ./cycles
 import ./tarjan { Partition }
 
 // A largest group of nodes that can all reach each other.
@@ -8,6 +9,11 @@ pub data Component<Node> {
   // The positions of the other components that its members point to. Each is listed once, and is
   // later than this component's own.
   successors: List<Size>,
+
+  // An example loop, or none if the component is a lone node that doesn't point to itself. It's a
+  // shortest loop through the first member, and starts there. Each node on it points to the next,
+  // and the last points to the first, which isn't repeated.
+  cycle: List<Node>?,
 }
 
 pub data Condensation { components: List<Component<Size>>, component_of: List<Size> }
@@ -15,9 +21,11 @@ pub data Condensation { components: List<Component<Size>>, component_of: List<Si
 pub fn condense(edges: [List<Size>]) -> Condensation {
   Partition { count, component_of } = tarjan.partition(edges)
   var components = List<Component<Size>>(), last_linked_from = List.filled(count, -1)
+  var seen = List.filled(edges.size, false)
   for id, members in group_members(component_of, count) {
     successors = links(edges, component_of, id, members, edit last_linked_from)
-    components.push(Component { members, successors })
+    cycle = cycles.shortest_through(edges, component_of, members[0], edit seen)
+    components.push(Component { members, successors, cycle })
   }
 
   Condensation { components, component_of }

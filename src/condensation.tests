@@ -11,6 +11,18 @@ test "a link is kept even if a longer way leads to the same component" {
   expect components[0].successors == [1, 2] and components[1].successors == [2]
 }
 
+test "a lone node is cyclic only if it points to itself" {
+  components = condense([[1], [1, 2], []]).components
+  expect components[0].cycle is none and components[2].cycle is none
+  expect components[1].cycle is some([1])
+}
+
+test "the example loop takes a shortcut, and so may leave members out" {
+  components = condense([[1], [2, 3], [3], [0]]).components
+  expect components[0].members == [0, 1, 2, 3]
+  expect components[0].cycle is some([0, 1, 3])
+}
+
 test "every small graph is condensed as the model says" {
   set_time_limit(120s)
   model.each_small_graph(check_condensation)
@@ -27,6 +39,7 @@ fn check_condensation(edges: [List<Size>]) {
   for id, component in components {
     expect component.members == nodes.filter(node => component_of[node] == id)
     check_links(edges, components, id)
+    check_cycle(edges, component)
   }
 }
 
@@ -39,4 +52,17 @@ fn check_links(edges: [List<Size>], components: [Component<Size>], id: Size) {
 
   expect components[id].successors.sorted() == expected
   expect expected.all(other => other > id)
+}
+
+fn check_cycle(edges: [List<Size>], component: Component<Size>) {
+  first = component.members[0]
+  expect (component.cycle is not none) == (component.members.size > 1 or edges[first].has(first))
+  cycle = component.cycle else return
+  expect cycle[0] == first and Set.of(cycle).size == cycle.size
+  for at, node in cycle {
+    expect component.members.has(node) and edges[node].has(cycle[(at + 1) % cycle.size])
+  }
+
+  ways_back = edges[first].filter_map(next => model.distance(edges, next, first))
+  expect ways_back.min() == cycle.size - 1
 }
