@@ -1,0 +1,81 @@
+// The words that claims use for a graph whose nodes are numbered from 0, and the facts about paths
+// that the proofs need. None of this is compiled.
+
+pub spec fn is_graph(edges: [List<Size>]) -> Bool {
+  every targets in edges {
+    every target in targets { target < edges.size }
+  }
+}
+
+pub spec fn has_edge(edges: [List<Size>], from: Int, to: Int) -> Bool {
+  0 <= from < edges.size and any target in edges[from] { target == to }
+}
+
+pub spec fn is_path(edges: [List<Size>], nodes: [Size]) -> Bool {
+  nodes.size > 0 and every i in 1..nodes.size { has_edge(edges, nodes[i - 1], nodes[i]) }
+}
+
+// Unlike a List, this can be of any length.
+spec data Walk { nodes: List<Size> }
+
+spec fn Walk.joins(self, edges: [List<Size>], from: Size, to: Size) -> Bool {
+  is_path(edges, @nodes) and @nodes[0] == from and @nodes[@nodes.size - 1] == to
+}
+
+// Whether zero or more edges lead from one node to another.
+pub spec fn reaches(edges: [List<Size>], from: Size, to: Size) -> Bool {
+  opaque
+
+  any walk: Walk { walk.joins(edges, from, to) }
+}
+
+proof fn reaches_by(edges: [List<Size>], from: Size, to: Size, walk: Walk) {
+  require walk.joins(edges, from, to)
+  claim reaches(edges, from, to)
+}
+
+pub proof fn reaches_itself(edges: [List<Size>], node: Size) {
+  claim reaches(edges, node, node)
+
+  reaches_by(edges, node, node, Walk { nodes: [node] })
+}
+
+pub proof fn reaches_successor(edges: [List<Size>], from: Size, to: Size) {
+  require has_edge(edges, from, to)
+  claim reaches(edges, from, to)
+
+  reaches_by(edges, from, to, Walk { nodes: [from, to] })
+}
+
+pub proof fn reaches_through(edges: [List<Size>], from: Size, middle: Size, to: Size) {
+  require reaches(edges, from, middle), reaches(edges, middle, to)
+  claim reaches(edges, from, to)
+
+  prove every first: Walk {
+    every second: Walk {
+      if first.joins(edges, from, middle) and second.joins(edges, middle, to) {
+        reaches(edges, from, to)
+      }
+    }
+  } by {
+    reaches_by(edges, from, to, Walk { nodes: first.nodes + second.nodes[1..] })
+  }
+}
+
+// If no edge leads out of a set of nodes, then no path does.
+pub proof fn cannot_leave(edges: [List<Size>], is_inside: fn(Size) -> Bool, from: Size, to: Size) {
+  require every node in 0..edges.size {
+    every target in edges[node] {
+      if is_inside(node) { is_inside(target) }
+    }
+  }
+
+  require is_inside(from), reaches(edges, from, to)
+  claim is_inside(to)
+
+  prove every walk: Walk {
+    if walk.joins(edges, from, to) { is_inside(to) }
+  } by {
+    prove every i in 0..walk.nodes.size { is_inside(walk.nodes[i]) }
+  }
+}
