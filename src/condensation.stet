@@ -1,5 +1,6 @@
 // Builds the graph of components, for a graph whose nodes are numbered from 0.
 import ./cycles
+import ./paths { is_graph }
 import ./tarjan { Partition }
 
 // A largest group of nodes that can all reach each other.
@@ -19,6 +20,8 @@ pub data Component<Node> {
 pub data Condensation { components: List<Component<Size>>, component_of: List<Size> }
 
 pub fn condense(edges: [List<Size>]) -> Condensation {
+  proved require is_graph(edges)
+
   Partition { count, component_of } = tarjan.partition(edges)
   var components = List<Component<Size>>(), last_linked_from = List.filled(count, -1)
   var seen = List.filled(edges.size, false)

@@ -63,19 +63,20 @@ pub proof fn reaches_through(edges: [List<Size>], from: Size, middle: Size, to: 
 }
 
 // If no edge leads out of a set of nodes, then no path does.
-pub proof fn cannot_leave(edges: [List<Size>], is_inside: fn(Size) -> Bool, from: Size, to: Size) {
+pub proof fn cannot_leave(edges: [List<Size>], is_inside: [Bool], from: Size, to: Size) {
+  require is_graph(edges), is_inside.size == edges.size, from < edges.size, to < edges.size
   require every node in 0..edges.size {
     every target in edges[node] {
-      if is_inside(node) { is_inside(target) }
+      if is_inside[node] { is_inside[target] }
     }
   }
 
-  require is_inside(from), reaches(edges, from, to)
-  claim is_inside(to)
+  require is_inside[from], reaches(edges, from, to)
+  claim is_inside[to]
 
   prove every walk: Walk {
-    if walk.joins(edges, from, to) { is_inside(to) }
+    if walk.joins(edges, from, to) { is_inside[to] }
   } by {
-    prove every i in 0..walk.nodes.size { is_inside(walk.nodes[i]) }
+    prove every i in 0..walk.nodes.size { walk.nodes[i] < edges.size and is_inside[walk.nodes[i]] }
   }
 }
