@@ -19,6 +19,17 @@ pub data Component<Node> {
 
 pub data Condensation { components: List<Component<Size>>, component_of: List<Size> }
 
+// `members` has the nodes of component `id` and no others, each once and in rising order.
+pub spec fn lists_members(component_of: [Size], id: Int, members: [Size]) -> Bool {
+  (every member in members { component_of.get(member) == id })
+    and (every node, own in component_of {
+      own != id or any member in members { member == node }
+    })
+    and every j in 0..members.size {
+      every i in 0..j { members[i] < members[j] }
+    }
+}
+
 pub fn condense(edges: [List<Size>]) -> Condensation {
   proved require is_graph(edges)
 
@@ -26,6 +37,9 @@ pub fn condense(edges: [List<Size>]) -> Condensation {
   var components = List<Component<Size>>(), last_linked_from = List.filled(count, -1)
   var seen = List.filled(edges.size, false)
   for id, members in group_members(component_of, count) {
+    invariant seen.size == edges.size
+      and every node, own in component_of { own < id or not seen[node] }
+
     successors = links(edges, component_of, id, members, edit last_linked_from)
     cycle = cycles.shortest_through(edges, component_of, members[0], edit seen)
     components.push(Component { members, successors, cycle })
@@ -36,8 +50,18 @@ pub fn condense(edges: [List<Size>]) -> Condensation {
 
 // Lists each component's members, in rising order.
 fn group_members(component_of: [Size], count: Size) -> List<List<Size>> {
+  proved require every id in component_of { id < count }
+  claim result.size == count
+    and every id, members in result { lists_members(component_of, id, members) }
+
   var groups = List.filled(count, List<Size>())
-  for node, id in component_of { groups[id].push(node) }
+  for node, own in component_of {
+    invariant groups.size == count
+      and every id, members in groups { lists_members(component_of[..node], id, members) }
+
+    groups[own].push(node)
+  }
+
   groups
 }
 

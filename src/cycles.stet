@@ -1,4 +1,13 @@
 // Finds a component's example loop, in a graph whose nodes are numbered from 0.
+import ./paths { cannot_leave, has_edge, is_path }
+import ./tarjan { groups_by_reach, is_topological }
+
+part proofs/cycles
+
+// Each node points to the next, and the last points to the first.
+pub spec fn is_cycle(edges: [List<Size>], nodes: [Size]) -> Bool {
+  is_path(edges, nodes) and has_edge(edges, nodes[nodes.size - 1], nodes[0])
+}
 
 // A node that the search has reached, and the position of the earlier visit that led to it.
 type Visit { node: Size, parent: Size }
@@ -13,14 +22,39 @@ pub fn shortest_through(
   start: Size,
   edit seen: List<Bool>,
 ) -> List<Size>? {
+  spec id = component_of[start]
+
+  proved require is_topological(edges, component_of) and groups_by_reach(edges, component_of)
+  proved require start < edges.size and seen.size == edges.size
+  proved require every node, own in component_of { own != id or not seen[node] }
+  claim (result is not none)
+    == (has_edge(edges, start, start)
+      or any node, own in component_of { own == id and node != start })
+  claim if result is some(cycle) {
+    is_cycle(edges, cycle)
+      and cycle[0] == start
+      and every node in cycle { component_of.get(node) == id }
+  }
+
+  claim only_grew_in(component_of, id, old seen, seen)
+
   var visits: List<Visit> = [Visit { node: start, parent: 0 }], at: Size = 0
   seen[start] = true
   while at < visits.size {
-    if edges[visits[at].node].has(start) { return path_to(visits, at) }
+    invariant at <= visits.size and is_tree(edges, visits) and visits[0].node == start
+    invariant seen_are_visited(component_of, id, seen, visits)
+    invariant only_grew_in(component_of, id, old seen, seen)
+    invariant every done in 0..at {
+      is_expanded(edges, component_of, seen, visits[done].node)
+        and not has_edge(edges, visits[done].node, start)
+    }
+
+    if edges[visits[at].node].has(start) { return path_to(edges, visits, at) }
     visit_successors(edges, component_of, at, edit visits, edit seen)
     at += 1
   }
 
+  proof is_alone(edges, component_of, start, seen)
   none
 }
 
@@ -32,8 +66,22 @@ fn visit_successors(
   edit visits: List<Visit>,
   edit seen: List<Bool>,
 ) {
+  spec id = component_of[(old visits)[at].node]
+
+  proved require is_topological(edges, component_of) and is_tree(edges, visits) and at < visits.size
+  proved require seen_are_visited(component_of, id, seen, visits)
+  claim is_tree(edges, visits) and (old visits).is_prefix_of(visits)
+  claim seen_are_visited(component_of, id, seen, visits)
+  claim only_grew_in(component_of, id, old seen, seen)
+  claim is_expanded(edges, component_of, seen, visits[at].node)
+
   node = visits[at].node
-  for target in edges[node] {
+  for done, target in edges[node] {
+    invariant is_tree(edges, visits) and (old visits).is_prefix_of(visits)
+    invariant seen_are_visited(component_of, id, seen, visits)
+    invariant only_grew_in(component_of, id, old seen, seen)
+    invariant every earlier in edges[node][..done] { component_of[earlier] != id or seen[earlier] }
+
     if component_of[target] == component_of[node] and not seen[target] {
       seen[target] = true
       visits.push(Visit { node: target, parent: at })
@@ -42,9 +90,20 @@ fn visit_successors(
 }
 
 // Lists the nodes on the way from the first visit to visit `end`.
-fn path_to(visits: [Visit], end: Size) -> List<Size> {
+fn path_to(edges: [List<Size>], visits: [Visit], end: Size) -> List<Size> {
+  proved require is_tree(edges, visits) and end < visits.size
+  claim is_path(edges, result) and every node in result { is_visited(visits, node) }
+  claim result[0] == visits[0].node and result[result.size - 1] == visits[end].node
+
   var path: List<Size> = [visits[end].node], at = end
   while at > 0 {
+    invariant at <= end
+      and path.size > 0
+      and path[0] == visits[end].node
+      and path[path.size - 1] == visits[at].node
+    invariant every i in 1..path.size { has_edge(edges, path[i], path[i - 1]) }
+    invariant every node in path { is_visited(visits, node) }
+
     at = visits[at].parent
     path.push(visits[at].node)
   }
