@@ -1,7 +1,9 @@
 // Builds the graph of components, for a graph whose nodes are numbered from 0.
-import ./cycles
+import ./cycles { is_example_loop }
 import ./paths { is_graph }
-import ./tarjan { Partition }
+import ./tarjan { Partition, groups_by_reach, has_member, is_topological, uses_each_id }
+
+part proofs/condensation
 
 // A largest group of nodes that can all reach each other.
 pub data Component<Node> {
@@ -19,6 +21,26 @@ pub data Component<Node> {
 
 pub data Condensation { components: List<Component<Size>>, component_of: List<Size> }
 
+// All that's promised of a numbered graph's components.
+pub spec fn Condensation.is_right_for(self, edges: [List<Size>]) -> Bool {
+  uses_each_id(@component_of, @components.size)
+    and is_topological(edges, @component_of)
+    and groups_by_reach(edges, @component_of)
+    and every id, component in @components { describes(edges, @component_of, id, component) }
+}
+
+spec fn describes(
+  edges: [List<Size>],
+  component_of: [Size],
+  id: Int,
+  component: Component<Size>,
+) -> Bool {
+  component.members.size > 0
+    and lists_members(component_of, id, component.members)
+    and lists_links(edges, component_of, id, component.successors)
+    and is_example_loop(edges, component_of, component.members[0], component.cycle)
+}
+
 // `members` has the nodes of component `id` and no others, each once and in rising order.
 pub spec fn lists_members(component_of: [Size], id: Int, members: [Size]) -> Bool {
   (every member in members { component_of.get(member) == id })
@@ -30,13 +52,39 @@ pub spec fn lists_members(component_of: [Size], id: Int, members: [Size]) -> Boo
     }
 }
 
+// `linked` has the other components that component `id` has an edge to, each once. All are later.
+spec fn lists_links(edges: [List<Size>], component_of: [Size], id: Int, linked: [Size]) -> Bool {
+  (every other in linked { other > id and has_link(edges, component_of, id, other) })
+    and (every other: Size {
+      if other != id and has_link(edges, component_of, id, other) { linked.has(other) }
+    })
+    and has_no_repeats(linked)
+}
+
+// Whether an edge leads from one component to another.
+spec fn has_link(edges: [List<Size>], component_of: [Size], from: Int, to: Int) -> Bool {
+  any node, targets in edges {
+    component_of.get(node) == from and any target in targets { component_of.get(target) == to }
+  }
+}
+
+spec fn has_no_repeats(ids: [Size]) -> Bool {
+  every j in 0..ids.size {
+    every i in 0..j { ids[i] != ids[j] }
+  }
+}
+
 pub fn condense(edges: [List<Size>]) -> Condensation {
   proved require is_graph(edges)
+  claim result.is_right_for(edges)
 
   Partition { count, component_of } = tarjan.partition(edges)
   var components = List<Component<Size>>(), last_linked_from = List.filled(count, -1)
   var seen = List.filled(edges.size, false)
   for id, members in group_members(component_of, count) {
+    invariant components.size == id
+      and every done, component in components { describes(edges, component_of, done, component) }
+    invariant last_linked_from.size == count and every source in last_linked_from { source < id }
     invariant seen.size == edges.size
       and every node, own in component_of { own < id or not seen[node] }
 
@@ -74,9 +122,31 @@ fn links(
   members: [Size],
   edit last_linked_from: List<Int>,
 ) -> List<Size> {
+  spec count = old last_linked_from.size
+
+  proved require is_topological(edges, component_of) and uses_each_id(component_of, count)
+  proved require lists_members(component_of, id, members)
+  proved require every source in last_linked_from { source < id }
+  claim lists_links(edges, component_of, id, result)
+  claim last_linked_from.size == count and every source in last_linked_from { source <= id }
+
   var linked = List<Size>()
-  for member in members {
-    for target in edges[member] {
+  for members_done, member in members {
+    invariant last_linked_from.size == count
+      and are_links_so_far(edges, component_of, id, linked, last_linked_from)
+    invariant every done in members[..members_done] {
+      are_linked(component_of, id, edges[done], last_linked_from)
+    }
+
+    for edges_done, target in edges[member] {
+      invariant last_linked_from.size == count
+        and are_links_so_far(edges, component_of, id, linked, last_linked_from)
+      invariant every done in members[..members_done] {
+        are_linked(component_of, id, edges[done], last_linked_from)
+      }
+
+      invariant are_linked(component_of, id, edges[member][..edges_done], last_linked_from)
+
       other = component_of[target]
       if other != id and last_linked_from[other] != id {
         last_linked_from[other] = id

@@ -5,8 +5,26 @@ import ./tarjan { groups_by_reach, is_topological }
 part proofs/cycles
 
 // Each node points to the next, and the last points to the first.
-pub spec fn is_cycle(edges: [List<Size>], nodes: [Size]) -> Bool {
+spec fn is_cycle(edges: [List<Size>], nodes: [Size]) -> Bool {
   is_path(edges, nodes) and has_edge(edges, nodes[nodes.size - 1], nodes[0])
+}
+
+// A loop begins at `start`, and stays within its component. There's none only if `start` is alone
+// there, and doesn't point to itself.
+pub spec fn is_example_loop(
+  edges: [List<Size>],
+  component_of: [Size],
+  start: Size,
+  example: List<Size>?,
+) -> Bool {
+  id = component_of.get(start) else return false
+  match example {
+    some(cycle) => is_cycle(edges, cycle)
+      and cycle[0] == start
+      and every node in cycle { component_of.get(node) == id }
+    none => not has_edge(edges, start, start)
+      and every node, own in component_of { own != id or node == start }
+  }
 }
 
 // A node that the search has reached, and the position of the earlier visit that led to it.
@@ -27,15 +45,7 @@ pub fn shortest_through(
   proved require is_topological(edges, component_of) and groups_by_reach(edges, component_of)
   proved require start < edges.size and seen.size == edges.size
   proved require every node, own in component_of { own != id or not seen[node] }
-  claim (result is not none)
-    == (has_edge(edges, start, start)
-      or any node, own in component_of { own == id and node != start })
-  claim if result is some(cycle) {
-    is_cycle(edges, cycle)
-      and cycle[0] == start
-      and every node in cycle { component_of.get(node) == id }
-  }
-
+  claim is_example_loop(edges, component_of, start, result)
   claim only_grew_in(component_of, id, old seen, seen)
 
   var visits: List<Visit> = [Visit { node: start, parent: 0 }], at: Size = 0
