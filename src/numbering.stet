@@ -7,47 +7,122 @@ pub data NumberedGraph<Node: Owned, K: Key + Owned> {
   edges: List<List<Size>>,
 }
 
+// It has every listed node, one node for each key, and the edges that `successors` gives.
+pub spec fn NumberedGraph.stands_for(
+  self,
+  listed: [Node],
+  key_of: fn(Node) -> K,
+  successors: fn(Node) -> List<Node>,
+) -> Bool {
+  are_numbered(@nodes, @numbers, key_of)
+    and (every node in listed { @numbers.has(key_of(node)) })
+    and @edges.size == @nodes.size
+    and every from, row in @edges {
+      are_numbers_of(row, successors(@nodes[from]), @numbers, key_of)
+    }
+}
+
+// `numbers` takes each node's key to its position, and has no other keys.
+spec fn are_numbered<Node: Owned, K: Key + Owned>(
+  nodes: [Node],
+  numbers: Map<K, Size>,
+  key_of: fn(Node) -> K,
+) -> Bool {
+  (every number, node in nodes { numbers.get(key_of(node)) == number })
+    and every key, number in numbers { number < nodes.size and key_of(nodes[number]) == key }
+}
+
+spec fn are_numbers_of<Node: Owned, K: Key + Owned>(
+  row: [Size],
+  batch: [Node],
+  numbers: Map<K, Size>,
+  key_of: fn(Node) -> K,
+) -> Bool {
+  row.size == batch.size and every at, node in batch { numbers.get(key_of(node)) == row[at] }
+}
+
 // Numbers the listed nodes in order, and then any others that they lead to, breadth first.
 pub fn number_graph<Node: Copy + Owned, K: Key + Owned, E>(
   listed: [Node],
   key_of: fn(Node) -> K,
   successors: fn(Node) -> List<Node> fails E,
 ) -> NumberedGraph<Node, K> fails E {
-  claim if succeeds { is_graph(result.edges) }
+  claim if succeeds {
+    is_graph(result.edges) and result.edges.size == result.nodes.size
+  }
+
+  claim if succeeds {
+    every _, known in result.numbers { known < result.nodes.size }
+  }
+
+  claim if succeeds { result.stands_for(listed, key_of, successors) }
 
   var nodes = List<Node>(), numbers = Map<K, Size>(), edges = List<List<Size>>()
-  for node in listed { _ = number(node, key_of(node), edit nodes, edit numbers) }
+  _ = number_all(listed, key_of, edit nodes, edit numbers)
   while edges.size < nodes.size {
     invariant edges.size <= nodes.size and every _, known in numbers { known < nodes.size }
-    invariant every done in edges {
-      every known in done { known < nodes.size }
+    invariant every row in edges {
+      every known in row { known < nodes.size }
     }
 
-    spec nodes_before = nodes
+    invariant are_numbered(nodes, numbers, key_of)
+    invariant every node in listed { numbers.has(key_of(node)) }
+    invariant every from, row in edges {
+      are_numbers_of(row, successors(nodes[from]), numbers, key_of)
+    }
+
     targets = successors(nodes[edges.size])
-    var row = List<Size>()
-    for target in targets {
-      invariant nodes_before.size <= nodes.size and every _, known in numbers { known < nodes.size }
-      invariant every known in row { known < nodes.size }
-
-      row.push(number(target, key_of(target), edit nodes, edit numbers))
-    }
-
-    edges.push(row)
+    edges.push(number_all(targets, key_of, edit nodes, edit numbers))
   }
 
   NumberedGraph { nodes, numbers, edges }
 }
 
-// Returns a node's number, and gives it the next one if its key is new.
-fn number<Node: Copy + Owned, K: Key + Owned>(
-  node: Node,
-  take key: K,
+// Returns the number of each node in a batch. One whose key is new gets the next number.
+fn number_all<Node: Copy + Owned, K: Key + Owned>(
+  batch: [Node],
+  key_of: fn(Node) -> K,
   edit nodes: List<Node>,
   edit numbers: Map<K, Size>,
-) -> Size {
-  if numbers.get(key) is some(known) { return known }
-  numbers.put(key, nodes.size)
-  nodes.push(node)
-  nodes.size - 1
+) -> List<Size> {
+  proved require every _, known in numbers { known < nodes.size }
+  claim every _, known in numbers { known < nodes.size }
+  claim every known in result { known < nodes.size }
+  claim only_grew(old nodes, nodes, old numbers, numbers)
+  claim are_numbers_of(result, batch, numbers, key_of)
+  claim if are_numbered(old nodes, old numbers, key_of) { are_numbered(nodes, numbers, key_of) }
+
+  var found = List<Size>()
+  for done, node in batch {
+    invariant every _, known in numbers { known < nodes.size }
+    invariant every known in found { known < nodes.size }
+    invariant only_grew(old nodes, nodes, old numbers, numbers)
+    invariant are_numbers_of(found, batch[..done], numbers, key_of)
+    invariant if are_numbered(old nodes, old numbers, key_of) {
+      are_numbered(nodes, numbers, key_of)
+    }
+
+    key = key_of(node)
+    if numbers.get(key) is some(known) {
+      found.push(known)
+    } else {
+      found.push(nodes.size)
+      numbers.put(key, nodes.size)
+      nodes.push(node)
+    }
+  }
+
+  found
+}
+
+// Every node that had a number still has it.
+spec fn only_grew<Node: Owned, K: Key + Owned>(
+  old_nodes: [Node],
+  nodes: [Node],
+  old_numbers: Map<K, Size>,
+  numbers: Map<K, Size>,
+) -> Bool {
+  old_nodes.size <= nodes.size
+    and (every number, node in old_nodes { identical(nodes[number], node) })
+    and every key, number in old_numbers { numbers.get(key) == number }
 }
