@@ -18,6 +18,10 @@ pub type ComponentGraph<Node: Owned, K: Key + Owned> {
   pub readonly components: List<Component<Node>>,
   numbers: Map<K, Size>,
   component_by_number: List<Size>,
+
+  // The steps that led here, for `is_right_for` to name. They aren't stored.
+  numbered: ProofOnly<NumberedGraph<Node, K>>,
+  condensed: ProofOnly<Condensation>,
 }
 
 // Returns the position in `components` of the node with this key, or none if the graph has no such
@@ -31,6 +35,9 @@ pub fn find<Node: Key + Copy + Owned, E>(
   nodes: [Node],
   successors: fn(Node) -> List<Node> fails E,
 ) -> ComponentGraph<Node, Node> fails E {
+  claim if succeeds { result.is_right_for(nodes, node => node, successors) }
+  claim if succeeds { result.is_safe_order(node => node, successors) }
+
   find_by(nodes, node => node, successors)
 }
 
@@ -43,20 +50,88 @@ pub fn find_by<Node: Copy + Owned, K: Key + Owned, E>(
   key_of: fn(Node) -> K,
   successors: fn(Node) -> List<Node> fails E,
 ) -> ComponentGraph<Node, K> fails E {
+  claim if succeeds { result.is_right_for(nodes, key_of, successors) }
+  claim if succeeds { result.is_safe_order(key_of, successors) }
+
   graph = numbering.number_graph(nodes, key_of, successors)
   condensed = condensation.condense(graph.edges)
   ComponentGraph {
     components: condensed.components.map(component => with_nodes(component, graph.nodes)),
     numbers: graph.numbers,
     component_by_number: condensed.component_of,
+    numbered: proof_only(graph),
+    condensed: proof_only(condensed),
   }
 }
 
 // Replaces the numbers of a component's nodes with the nodes themselves.
 fn with_nodes<Node: Copy + Owned>(component: Component<Size>, nodes: [Node]) -> Component<Node> {
+  claim has_nodes_of(result, component, nodes)
+
   Component {
     members: component.members.map(number => nodes[number]),
     successors: component.successors,
     cycle: component.cycle.map(cycle => cycle.map(number => nodes[number])),
   }
+}
+
+// The claims above are written in terms of these definitions, which are never compiled.
+
+// The user's graph was numbered faithfully, its components were found, and this graph says the same
+// of the user's nodes as those do of their numbers.
+pub spec fn ComponentGraph.is_right_for(
+  self,
+  listed: [Node],
+  key_of: fn(Node) -> K,
+  successors: fn(Node) -> List<Node>,
+) -> Bool {
+  @numbered.stands_for(listed, key_of, successors)
+    and @condensed.is_right_for(@numbered.edges)
+    and @components.size == @condensed.components.size
+    and (every id, component in @components {
+      has_nodes_of(component, @condensed.components[id], @numbered.nodes)
+    })
+    and every key: K {
+      if @numbered.numbers.get(key) is some(number) {
+        @component_of(key) == @condensed.component_of[number]
+      } else {
+        @component_of(key) is none
+      }
+    }
+}
+
+// Someone who works through the components in order has never passed a node's successor before they
+// get to that node, and only meets the two together if they've been shown a loop.
+pub spec fn ComponentGraph.is_safe_order(
+  self,
+  key_of: fn(Node) -> K,
+  successors: fn(Node) -> List<Node>,
+) -> Bool {
+  every id, component in @components {
+    every member in component.members {
+      @component_of(key_of(member)) == id and every next in successors(member) {
+        @component_of(key_of(next)) is some(other)
+          and (other > id or (other == id and component.cycle is not none))
+      }
+    }
+  }
+}
+
+spec fn has_nodes_of<Node: Owned>(
+  component: Component<Node>,
+  numbered: Component<Size>,
+  nodes: [Node],
+) -> Bool {
+  are_nodes_at(component.members, numbered.members, nodes)
+    and component.successors == numbered.successors
+    and if numbered.cycle is some(numbers) {
+      component.cycle is some(cycle) and are_nodes_at(cycle, numbers, nodes)
+    } else {
+      component.cycle is none
+    }
+}
+
+spec fn are_nodes_at<Node: Owned>(picked: [Node], numbers: [Size], nodes: [Node]) -> Bool {
+  picked.size == numbers.size
+    and every at, number in numbers { number < nodes.size and identical(picked[at], nodes[number]) }
 }
