@@ -5,8 +5,10 @@
 // long chain can't overflow the call stack. And a node's position on Tarjan's stack serves as its
 // index, since only nodes on that stack are ever compared, and they're in the order of their
 // visits.
+import cost
 import ./paths {
-  cannot_leave, is_graph, reaches, reaches_itself, reaches_successor, reaches_through,
+  cannot_leave, is_graph, nodes_plus_edges, out_degree, reaches, reaches_itself, reaches_successor,
+  reaches_through,
 }
 
 part proofs/tarjan
@@ -57,15 +59,19 @@ pub fn partition(edges: [List<Size>]) -> Partition {
   claim uses_each_id(result.component_of, result.count)
   claim is_topological(edges, result.component_of)
   claim groups_by_reach(edges, result.component_of)
+  claim cost.steps() <= 12 * nodes_plus_edges(edges)
 
   marks = List.filled(edges.size, Mark.unseen)
   var search = Search { marks, stack: [], frames: [], closed_count: 0 }
+  proof work_is_linear(edges, search.marks)
 
   // A component is closed after all those that it points to, so the numbers are flipped below.
   // Starting from the last node makes up for that, and leaves unrelated nodes in their own order.
   for root in reverse 0..edges.size {
     invariant search.is_sound(edges) and search.frames.is_empty()
     invariant every node in root..edges.size { search.marks[node] is not :unseen }
+    invariant cost.steps() + 3 * search.work_left(edges)
+      <= 6 * nodes_plus_edges(edges) + 4 * edges.size - root
 
     if search.marks[root] is :unseen { search.explore(edges, root) }
   }
@@ -74,6 +80,7 @@ pub fn partition(edges: [List<Size>]) -> Partition {
   var component_of = List<Size>()
   for node, mark in search.marks {
     invariant component_of.size == node
+    invariant cost.steps() <= 10 * nodes_plus_edges(edges) + node
     invariant every done in 0..node {
       search.marks[done] is :closed(number) and component_of[done] == count - 1 - number
     }
@@ -96,11 +103,15 @@ fn Search.explore(edit self, edges: [List<Size>], root: Size) {
   proved require root < edges.size and @marks[root] is :unseen
   claim @is_sound(edges) and stay_seen(old @marks, @marks)
   claim @frames.is_empty() and @marks[root] is not :unseen
+  claim cost.steps() <= 3 * ((old self).work_left(edges) - @work_left(edges))
 
   proof reaches_itself(edges, root)
   @enter(root)
+  proof unseen_work_falls(edges, old @marks, @marks, root)
   while not @frames.is_empty() {
     invariant @is_sound(edges) and stay_seen(old @marks, @marks) and @marks[root] is not :unseen
+    invariant cost.steps() <= 3 * ((old self).work_left(edges) - @work_left(edges))
+    decreases @work_left(edges)
 
     frame = @frames[@frames.size - 1]
     if frame.edges_followed < edges[frame.node].size {
@@ -124,13 +135,17 @@ fn Search.follow_edge(edit self, edges: [List<Size>]) {
   proved require @is_sound(edges)
   proved require @frames.last() is some(top) and top.edges_followed < edges[top.node].size
   claim @is_sound(edges) and stay_seen(old @marks, @marks)
+  claim cost.steps() < 3 * ((old self).work_left(edges) - @work_left(edges))
 
   proof next_edge_extends_paths(self, edges)
   edit frame = @frames[@frames.size - 1]
   target = edges[frame.node][frame.edges_followed]
   frame.edges_followed += 1
   match @marks[target] {
-    :unseen => @enter(target)
+    :unseen => {
+      @enter(target)
+      proof unseen_work_falls(edges, old @marks, @marks, target)
+    }
     :open(position) => frame.low = min(frame.low, position)
     :closed(_) => {}
   }
@@ -143,6 +158,7 @@ fn Search.return_to_parent(edit self, edges: [List<Size>]) {
     and top.edges_followed == edges[top.node].size
     and top.low < top.position
   claim @is_sound(edges) and stay_seen(old @marks, @marks)
+  claim cost.steps() < 3 * ((old self).work_left(edges) - @work_left(edges))
 
   proof child_reaches_parents_low(self, edges)
   child = @frames.remove(@frames.size - 1)
@@ -157,6 +173,7 @@ fn Search.close_component(edit self, edges: [List<Size>]) {
     and top.edges_followed == edges[top.node].size
     and top.low == top.position
   claim @is_sound(edges) and stay_seen(old @marks, @marks)
+  claim cost.steps() < 3 * ((old self).work_left(edges) - @work_left(edges))
 
   proof top_run_is_connected(self, edges)
   frame = @frames.remove(@frames.size - 1)

@@ -200,3 +200,37 @@ proof fn order_separates(edges: [List<Size>], component_of: [Size]) {
     cannot_leave(edges, component_of.map(id => id >= component_of[a]), a, b)
   }
 }
+
+// The work that's left: to follow each edge, to end each visit, and to close each node. Every step
+// of the search does some of it.
+spec fn Search.work_left(self, edges: [List<Size>]) -> Int {
+  claim result >= 0
+
+  unseen_work(edges, @marks) + @frames.sum(frame => frame_work(edges, frame)) + @stack.size
+}
+
+spec fn frame_work(edges: [List<Size>], frame: Frame) -> Int {
+  claim result >= 1
+
+  1 + max(0, out_degree(edges, frame.node) - frame.edges_followed)
+}
+
+spec fn unseen_work(edges: [List<Size>], marks: [Mark]) -> Int {
+  claim result >= 0
+
+  range_list(0, marks.size)
+    .sum(node => if marks[node] is :unseen { 2 + out_degree(edges, node) } else { 0 })
+}
+
+proof fn unseen_work_falls(edges: [List<Size>], before: [Mark], after: [Mark], node: Size) {
+  require node < before.size,
+    after.size == before.size,
+    after == before.with_item_at(node, after[node])
+  require before[node] is :unseen, after[node] is not :unseen
+  claim unseen_work(edges, after) == unseen_work(edges, before) - 2 - out_degree(edges, node)
+}
+
+proof fn work_is_linear(edges: [List<Size>], marks: [Mark]) {
+  require marks.size == edges.size
+  claim unseen_work(edges, marks) <= 2 * nodes_plus_edges(edges)
+}
