@@ -1,6 +1,7 @@
 // Builds the graph of components, for a graph whose nodes are numbered from 0.
-import ./cycles { is_example_loop }
-import ./paths { is_graph }
+import cost
+import ./cycles { is_example_loop, unseen_size }
+import ./paths { is_graph, nodes_plus_edges, out_degree }
 import ./tarjan { Partition, groups_by_reach, has_member, is_topological, uses_each_id }
 
 part proofs/condensation
@@ -77,17 +78,24 @@ spec fn has_no_repeats(ids: [Size]) -> Bool {
 pub fn condense(edges: [List<Size>]) -> Condensation {
   proved require is_graph(edges)
   claim result.is_right_for(edges)
+  claim cost.steps() <= 25 * nodes_plus_edges(edges)
+  claim never panics
 
   Partition { count, component_of } = tarjan.partition(edges)
   var components = List<Component<Size>>(), last_linked_from = List.filled(count, -1)
   var seen = List.filled(edges.size, false)
-  for id, members in group_members(component_of, count) {
+  groups = group_members(component_of, count)
+  for id, members in take groups {
     invariant components.size == id
       and every done, component in components { describes(edges, component_of, done, component) }
     invariant last_linked_from.size == count and every source in last_linked_from { source < id }
+    invariant cost.steps() + 5 * unseen_size(edges, seen)
+      <= 23 * nodes_plus_edges(edges) + id + size_before(edges, component_of, id)
     invariant seen.size == edges.size
       and every node, own in component_of { own < id or not seen[node] }
 
+    prove has_member(component_of, id) and members.size > 0
+    proof members_add_up(edges, component_of, id, members)
     successors = links(edges, component_of, id, members, edit last_linked_from)
     cycle = cycles.shortest_through(edges, component_of, members[0], edit seen)
     components.push(Component { members, successors, cycle })
@@ -99,6 +107,7 @@ pub fn condense(edges: [List<Size>]) -> Condensation {
 // Lists each component's members, in rising order.
 fn group_members(component_of: [Size], count: Size) -> List<List<Size>> {
   proved require every id in component_of { id < count }
+  claim cost.steps() <= 3 * count + component_of.size
   claim result.size == count
     and every id, members in result { lists_members(component_of, id, members) }
 
@@ -128,10 +137,12 @@ fn links(
   proved require lists_members(component_of, id, members)
   proved require every source in last_linked_from { source < id }
   claim lists_links(edges, component_of, id, result)
+  claim cost.steps() <= size_of(edges, members)
   claim last_linked_from.size == count and every source in last_linked_from { source <= id }
 
   var linked = List<Size>()
   for members_done, member in members {
+    invariant cost.steps() <= size_of(edges, members[..members_done])
     invariant last_linked_from.size == count
       and are_links_so_far(edges, component_of, id, linked, last_linked_from)
     invariant every done in members[..members_done] {
@@ -139,6 +150,7 @@ fn links(
     }
 
     for edges_done, target in edges[member] {
+      invariant cost.steps() <= size_of(edges, members[..members_done]) + 1 + edges_done
       invariant last_linked_from.size == count
         and are_links_so_far(edges, component_of, id, linked, last_linked_from)
       invariant every done in members[..members_done] {

@@ -1,5 +1,6 @@
 // Finds a component's example loop, in a graph whose nodes are numbered from 0.
-import ./paths { cannot_leave, has_edge, is_path }
+import cost
+import ./paths { cannot_leave, has_edge, is_path, nodes_plus_edges, out_degree }
 import ./tarjan { groups_by_reach, is_topological }
 
 part proofs/cycles
@@ -47,13 +48,18 @@ pub fn shortest_through(
   proved require every node, own in component_of { own != id or not seen[node] }
   claim is_example_loop(edges, component_of, start, result)
   claim only_grew_in(component_of, id, old seen, seen)
+  claim cost.steps() <= 5 * (unseen_size(edges, old seen) - unseen_size(edges, seen))
 
   var visits: List<Visit> = [Visit { node: start, parent: 0 }], at: Size = 0
   seen[start] = true
+  proof unseen_size_falls(edges, old seen, start)
   while at < visits.size {
+    decreases unseen_size(edges, old seen) - at
     invariant at <= visits.size and is_tree(edges, visits) and visits[0].node == start
     invariant seen_are_visited(component_of, id, seen, visits)
     invariant only_grew_in(component_of, id, old seen, seen)
+    invariant visited_size(edges, visits) == unseen_size(edges, old seen) - unseen_size(edges, seen)
+    invariant cost.steps() <= 1 + 2 * visited_size(edges, visits[..at])
     invariant every done in 0..at {
       is_expanded(edges, component_of, seen, visits[done].node)
         and not has_edge(edges, visits[done].node, start)
@@ -77,6 +83,7 @@ fn visit_successors(
   edit seen: List<Bool>,
 ) {
   spec id = component_of[(old visits)[at].node]
+  spec total_size = visited_size(edges, old visits) + unseen_size(edges, old seen)
 
   proved require is_topological(edges, component_of) and is_tree(edges, visits) and at < visits.size
   proved require seen_are_visited(component_of, id, seen, visits)
@@ -84,15 +91,19 @@ fn visit_successors(
   claim seen_are_visited(component_of, id, seen, visits)
   claim only_grew_in(component_of, id, old seen, seen)
   claim is_expanded(edges, component_of, seen, visits[at].node)
+  claim visited_size(edges, visits) + unseen_size(edges, seen) == total_size
+  claim cost.steps() <= out_degree(edges, visits[at].node)
 
   node = visits[at].node
   for done, target in edges[node] {
     invariant is_tree(edges, visits) and (old visits).is_prefix_of(visits)
     invariant seen_are_visited(component_of, id, seen, visits)
     invariant only_grew_in(component_of, id, old seen, seen)
+    invariant visited_size(edges, visits) + unseen_size(edges, seen) == total_size
     invariant every earlier in edges[node][..done] { component_of[earlier] != id or seen[earlier] }
 
     if component_of[target] == component_of[node] and not seen[target] {
+      proof unseen_size_falls(edges, seen, target)
       seen[target] = true
       visits.push(Visit { node: target, parent: at })
     }
@@ -104,6 +115,7 @@ fn path_to(edges: [List<Size>], visits: [Visit], end: Size) -> List<Size> {
   proved require is_tree(edges, visits) and end < visits.size
   claim is_path(edges, result) and every node in result { is_visited(visits, node) }
   claim result[0] == visits[0].node and result[result.size - 1] == visits[end].node
+  claim cost.steps() <= 2 * (end + 1)
 
   var path: List<Size> = [visits[end].node], at = end
   while at > 0 {
@@ -111,6 +123,7 @@ fn path_to(edges: [List<Size>], visits: [Visit], end: Size) -> List<Size> {
       and path.size > 0
       and path[0] == visits[end].node
       and path[path.size - 1] == visits[at].node
+    invariant path.size + at <= end + 1 and cost.steps() <= path.size
     invariant every i in 1..path.size { has_edge(edges, path[i], path[i - 1]) }
     invariant every node in path { is_visited(visits, node) }
 

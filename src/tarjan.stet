@@ -56,7 +56,7 @@ type Search { marks: List<Mark>, stack: List<Size>, frames: List<Frame>, closed_
 
 pub fn partition(edges: [List<Size>]) -> Partition {
   proved require is_graph(edges)
-  claim uses_each_id(result.component_of, result.count)
+  claim uses_each_id(result.component_of, result.count) and result.count <= edges.size
   claim is_topological(edges, result.component_of)
   claim groups_by_reach(edges, result.component_of)
   claim cost.steps() <= 12 * nodes_plus_edges(edges)
@@ -76,6 +76,7 @@ pub fn partition(edges: [List<Size>]) -> Partition {
     if search.marks[root] is :unseen { search.explore(edges, root) }
   }
 
+  proof count_is_limited(search)
   count = search.closed_count
   var component_of = List<Size>()
   for node, mark in search.marks {
@@ -175,6 +176,7 @@ fn Search.close_component(edit self, edges: [List<Size>]) {
   claim @is_sound(edges) and stay_seen(old @marks, @marks)
   claim cost.steps() < 3 * ((old self).work_left(edges) - @work_left(edges))
 
+  proof count_is_limited(self)
   proof top_run_is_connected(self, edges)
   frame = @frames.remove(@frames.size - 1)
   for position in frame.position..@stack.size {

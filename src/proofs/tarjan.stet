@@ -201,6 +201,19 @@ proof fn order_separates(edges: [List<Size>], component_of: [Size]) {
   }
 }
 
+// No component is empty, so there are no more of them than nodes.
+proof fn count_is_limited(search: Search) {
+  require search.closed_are_counted()
+  claim search.closed_count <= search.marks.size
+
+  numbers = search.marks.map(mark => if mark is :closed(number) { Int(number) } else { -1 })
+  prove every number in 0..search.closed_count { numbers.has(number) } by {
+    prove is_used(search.marks, number)
+  }
+
+  pigeonhole(range_list(0, search.closed_count), number => number, numbers)
+}
+
 // The work that's left: to follow each edge, to end each visit, and to close each node. Every step
 // of the search does some of it.
 spec fn Search.work_left(self, edges: [List<Size>]) -> Int {
