@@ -23,10 +23,13 @@ pub type ComponentGraph<Node: Owned, K: Key + Owned> {
   numbered: ProofOnly<NumberedGraph<Node, K>>,
   condensed: ProofOnly<Condensation>,
 }
+  claim every _, number in @numbers { number < @component_by_number.size }
 
 // Returns the position in `components` of the node with this key, or none if the graph has no such
 // node. After `find`, a node is its own key.
 pub fn ComponentGraph.component_of(self, key: K) -> Size? {
+  claim never panics
+
   @component_by_number[try @numbers.get(key)]
 }
 
