@@ -76,7 +76,11 @@ spec fn has_no_repeats(ids: [Size]) -> Bool {
 }
 
 pub fn condense(edges: [List<Size>]) -> Condensation {
-  proved require is_graph(edges)
+  // With a `proved require` here, every program that uses the package would have to prove it again.
+  require every targets in edges {
+    every target in targets { target < edges.size }
+  }
+
   claim result.is_right_for(edges)
   claim cost.steps() <= 25 * nodes_plus_edges(edges)
   claim never panics

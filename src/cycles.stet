@@ -35,7 +35,7 @@ type Visit { node: Size, parent: Size }
 //
 // The search is breadth first, and only marks nodes of its own component as seen. So one `seen` can
 // serve every component without being cleared, and all their searches together take linear time.
-pub fn shortest_through(
+internal fn shortest_through(
   edges: [List<Size>],
   component_of: [Size],
   start: Size,

@@ -54,7 +54,7 @@ type Frame { node: Size, position: Size, low: Size, edges_followed: Size }
 
 type Search { marks: List<Mark>, stack: List<Size>, frames: List<Frame>, closed_count: Size }
 
-pub fn partition(edges: [List<Size>]) -> Partition {
+internal fn partition(edges: [List<Size>]) -> Partition {
   proved require is_graph(edges)
   claim uses_each_id(result.component_of, result.count) and result.count <= edges.size
   claim is_topological(edges, result.component_of)
