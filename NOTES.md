@@ -13,3 +13,9 @@
 5. A component has an example loop exactly when it has several members, or its one member points to itself. The loop follows real edges, and stays within the component.
 6. Apart from looking up nodes, the work is linear in nodes and edges.
 7. A long chain doesn't overflow the stack.
+
+## Other rules
+- A component's members are in the order that they were met: the listed nodes first, and then the others, breadth first.
+- A component's links are in the order of its members, and then of their edges.
+- If every node is listed, and no edge leads to an earlier one, the components keep the nodes' order.
+- If the first member of a larger component points to itself, its example loop is just that node.
