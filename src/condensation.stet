@@ -90,9 +90,6 @@ pub fn condense(edges: [List<Size>]) -> Condensation {
   var seen = List.filled(edges.size, false)
   groups = group_members(component_of, count)
   for id, members in take groups {
-    invariant components.size == id
-      and every done, component in components { describes(edges, component_of, done, component) }
-    invariant last_linked_from.size == count and every source in last_linked_from { source < id }
     invariant cost.steps() + 5 * unseen_size(edges, seen)
       <= 23 * nodes_plus_edges(edges) + id + size_before(edges, component_of, id)
     invariant seen.size == edges.size
@@ -116,12 +113,7 @@ fn group_members(component_of: [Size], count: Size) -> List<List<Size>> {
     and every id, members in result { lists_members(component_of, id, members) }
 
   var groups = List.filled(count, List<Size>())
-  for node, own in component_of {
-    invariant groups.size == count
-      and every id, members in groups { lists_members(component_of[..node], id, members) }
-
-    groups[own].push(node)
-  }
+  for node, own in component_of { groups[own].push(node) }
 
   groups
 }
@@ -147,14 +139,8 @@ fn links(
   var linked = List<Size>()
   for members_done, member in members {
     invariant cost.steps() <= size_of(edges, members[..members_done])
-    invariant last_linked_from.size == count
-      and are_links_so_far(edges, component_of, id, linked, last_linked_from)
-    invariant every done in members[..members_done] {
-      are_linked(component_of, id, edges[done], last_linked_from)
-    }
 
     for edges_done, target in edges[member] {
-      invariant cost.steps() <= size_of(edges, members[..members_done]) + 1 + edges_done
       invariant last_linked_from.size == count
         and are_links_so_far(edges, component_of, id, linked, last_linked_from)
       invariant every done in members[..members_done] {

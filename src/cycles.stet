@@ -96,9 +96,6 @@ fn visit_successors(
 
   node = visits[at].node
   for done, target in edges[node] {
-    invariant is_tree(edges, visits) and (old visits).is_prefix_of(visits)
-    invariant seen_are_visited(component_of, id, seen, visits)
-    invariant only_grew_in(component_of, id, old seen, seen)
     invariant visited_size(edges, visits) + unseen_size(edges, seen) == total_size
     invariant every earlier in edges[node][..done] { component_of[earlier] != id or seen[earlier] }
 
@@ -123,9 +120,6 @@ fn path_to(edges: [List<Size>], visits: [Visit], end: Size) -> List<Size> {
       and path.size > 0
       and path[0] == visits[end].node
       and path[path.size - 1] == visits[at].node
-    invariant path.size + at <= end + 1 and cost.steps() <= path.size
-    invariant every i in 1..path.size { has_edge(edges, path[i], path[i - 1]) }
-    invariant every node in path { is_visited(visits, node) }
 
     at = visits[at].parent
     path.push(visits[at].node)

@@ -60,13 +60,6 @@ pub fn number_graph<Node: Copy + Owned, K: Key + Owned, E>(
   var nodes = List<Node>(), numbers = Map<K, Size>(), edges = List<List<Size>>()
   _ = number_all(listed, key_of, edit nodes, edit numbers)
   while edges.size < nodes.size {
-    invariant edges.size <= nodes.size and every _, known in numbers { known < nodes.size }
-    invariant every row in edges {
-      every known in row { known < nodes.size }
-    }
-
-    invariant are_numbered(nodes, numbers, key_of)
-    invariant every node in listed { numbers.has(key_of(node)) }
     invariant every from, row in edges {
       are_numbers_of(row, successors(nodes[from]), numbers, key_of)
     }
@@ -93,15 +86,7 @@ fn number_all<Node: Copy + Owned, K: Key + Owned>(
   claim if are_numbered(old nodes, old numbers, key_of) { are_numbered(nodes, numbers, key_of) }
 
   var found = List<Size>()
-  for done, node in batch {
-    invariant every _, known in numbers { known < nodes.size }
-    invariant every known in found { known < nodes.size }
-    invariant only_grew(old nodes, nodes, old numbers, numbers)
-    invariant are_numbers_of(found, batch[..done], numbers, key_of)
-    invariant if are_numbered(old nodes, old numbers, key_of) {
-      are_numbered(nodes, numbers, key_of)
-    }
-
+  for node in batch {
     key = key_of(node)
     if numbers.get(key) is some(known) {
       found.push(known)

@@ -85,10 +85,4 @@ pub proof fn cannot_leave(edges: [List<Size>], is_inside: [Bool], from: Size, to
 
   require is_inside[from], reaches(edges, from, to)
   claim is_inside[to]
-
-  prove every walk: Walk {
-    if walk.joins(edges, from, to) { is_inside[to] }
-  } by {
-    prove every i in 0..walk.nodes.size { walk.nodes[i] < edges.size and is_inside[walk.nodes[i]] }
-  }
 }

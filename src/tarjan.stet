@@ -63,11 +63,11 @@ internal fn partition(edges: [List<Size>]) -> Partition {
 
   marks = List.filled(edges.size, Mark.unseen)
   var search = Search { marks, stack: [], frames: [], closed_count: 0 }
-  proof work_is_linear(edges, search.marks)
 
   // A component is closed after all those that it points to, so the numbers are flipped below.
   // Starting from the last node makes up for that, and leaves unrelated nodes in their own order.
   for root in reverse 0..edges.size {
+    // Between two roots the stack is empty, so every node that has been seen is closed.
     invariant search.is_sound(edges) and search.frames.is_empty()
     invariant every node in root..edges.size { search.marks[node] is not :unseen }
     invariant cost.steps() + 3 * search.work_left(edges)
@@ -81,7 +81,6 @@ internal fn partition(edges: [List<Size>]) -> Partition {
   var component_of = List<Size>()
   for node, mark in search.marks {
     invariant component_of.size == node
-    invariant cost.steps() <= 10 * nodes_plus_edges(edges) + node
     invariant every done in 0..node {
       search.marks[done] is :closed(number) and component_of[done] == count - 1 - number
     }

@@ -151,7 +151,11 @@ proof fn next_edge_extends_paths(search: Search, edges: [List<Size>]) {
   reaches_itself(edges, target)
   reaches_successor(edges, top.node, target)
   reaches_through(edges, last, search.stack[top.low], top.node)
+
+  // So the last node reaches the target.
   reaches_through(edges, last, top.node, target)
+
+  // Every other node gets there by way of the last.
   prove every node in search.stack { reaches(edges, node, target) } by {
     reaches_through(edges, node, last, target)
   }
@@ -169,6 +173,8 @@ proof fn child_reaches_parents_low(search: Search, edges: [List<Size>]) {
 
   parents_last = search.stack[child.position - 1]
   reaches_through(edges, last, search.stack[child.low], parents_last)
+
+  // The parent's run already had its own way back.
   reaches_through(edges, last, parents_last, search.stack[parent.low])
 }
 
@@ -183,6 +189,8 @@ proof fn top_run_is_connected(search: Search, edges: [List<Size>]) {
     every b in top.position..stack.size { reaches(edges, stack[a], stack[b]) }
   } by {
     reaches_through(edges, stack[a], stack[stack.size - 1], stack[top.low])
+
+    // The low-link is no higher than `b`, so it leads up to it.
     reaches_through(edges, stack[a], stack[top.low], stack[b])
   }
 }
@@ -207,9 +215,6 @@ proof fn count_is_limited(search: Search) {
   claim search.closed_count <= search.marks.size
 
   numbers = search.marks.map(mark => if mark is :closed(number) { Int(number) } else { -1 })
-  prove every number in 0..search.closed_count { numbers.has(number) } by {
-    prove is_used(search.marks, number)
-  }
 
   pigeonhole(range_list(0, search.closed_count), number => number, numbers)
 }
@@ -241,9 +246,4 @@ proof fn unseen_work_falls(edges: [List<Size>], before: [Mark], after: [Mark], n
     after == before.with_item_at(node, after[node])
   require before[node] is :unseen, after[node] is not :unseen
   claim unseen_work(edges, after) == unseen_work(edges, before) - 2 - out_degree(edges, node)
-}
-
-proof fn work_is_linear(edges: [List<Size>], marks: [Mark]) {
-  require marks.size == edges.size
-  claim unseen_work(edges, marks) <= 2 * nodes_plus_edges(edges)
 }
