@@ -11,6 +11,10 @@ test "a link is kept even if a longer way leads to the same component" {
   expect components[0].successors == [1, 2] and components[1].successors == [2]
 }
 
+test "links are in the order of the members, and then of their edges" {
+  expect condense([[4, 1, 2], [3, 0], [], [], []]).components[0].successors == [3, 1, 2]
+}
+
 test "a lone node is cyclic only if it points to itself" {
   components = condense([[1], [1, 2], []]).components
   expect components[0].cycle is none and components[2].cycle is none
@@ -21,6 +25,11 @@ test "the example loop takes a shortcut, and so may leave members out" {
   components = condense([[1], [2, 3], [3], [0]]).components
   expect components[0].members == [0, 1, 2, 3]
   expect components[0].cycle is some([0, 1, 3])
+}
+
+test "a first member that points to itself is the whole example loop" {
+  components = condense([[1, 0], [0]]).components
+  expect components[0].members == [0, 1] and components[0].cycle is some([0])
 }
 
 test "every small graph is condensed as the model says" {

@@ -65,7 +65,7 @@ internal fn partition(edges: [List<Size>]) -> Partition {
   var search = Search { marks, stack: [], frames: [], closed_count: 0 }
 
   // A component is closed after all those that it points to, so the numbers are flipped below.
-  // Starting from the last node makes up for that, and leaves unrelated nodes in their own order.
+  // Starting from the last node makes up for that, so nodes that were in order stay that way.
   for root in reverse 0..edges.size {
     // Between two roots the stack is empty, so every node that has been seen is closed.
     invariant search.is_sound(edges) and search.frames.is_empty()
