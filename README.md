@@ -57,7 +57,7 @@ Nodes are looked up in a hash map, and the rest of the work is linear. Nothing r
 - Two nodes share a component exactly when each can reach the other.
 - A component lists just the others that it has an edge to, each once. They all come later, so the links have no cycle.
 - A component has a loop exactly when it has several members, or its one member points to itself. The loop follows real edges, and stays within the component.
-- Once the nodes have been numbered, finding the components, links and loops never panics, and takes at most 25 steps for each node and edge. A step is about one pass of a loop.
+- Once the nodes have been numbered, finding the components, links and loops always ends, and never panics or overflows the stack.
 
 The first four are about calls that return, with functions that have no effects. Generic code is proved for the types and closures that it's given, so proved.stet gives it any table of edges between Texts, and any table of edges and keys for Ints. The claims are on `find` and `find_by` in scc.stet, and `condense` in src/condensation.stet.
 
@@ -65,6 +65,7 @@ The first four are about calls that return, with functions that have no effects.
 - That a loop is a shortest one through its first member, and repeats no node.
 - That the result has no node that the listed ones don't lead to, and that the first node with a key is the one kept.
 - That `successors` is called once for each node, and that its failure is passed on.
-- That numbering your nodes, and putting them back into the result, ends without a panic and takes linear time. test/large_graphs.stet runs six shapes of a million nodes, including chains and rings.
+- That numbering your nodes, and putting them back into the result, ends without a panic.
+- That the work is linear. test/large_graphs.stet runs six shapes of a million nodes, including chains and rings.
 
 The tests also compare the answers with a slow model, on every graph of up to four nodes and on generated ones, and with Stet's `graph` library on larger ones.

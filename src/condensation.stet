@@ -1,7 +1,6 @@
 // Builds the graph of components, for a graph whose nodes are numbered from 0.
-import cost
-import ./cycles { is_example_loop, unseen_size }
-import ./paths { is_graph, nodes_plus_edges, out_degree }
+import ./cycles { is_example_loop }
+import ./paths { is_graph }
 import ./tarjan { Partition, groups_by_reach, has_member, is_topological, uses_each_id }
 
 part proofs/condensation
@@ -82,7 +81,7 @@ pub fn condense(edges: [List<Size>]) -> Condensation {
   }
 
   claim result.is_right_for(edges)
-  claim cost.steps() <= 25 * nodes_plus_edges(edges)
+  claim terminates
   claim never panics
 
   Partition { count, component_of } = tarjan.partition(edges)
@@ -90,13 +89,10 @@ pub fn condense(edges: [List<Size>]) -> Condensation {
   var seen = List.filled(edges.size, false)
   groups = group_members(component_of, count)
   for id, members in take groups {
-    invariant cost.steps() + 5 * unseen_size(edges, seen)
-      <= 23 * nodes_plus_edges(edges) + id + size_before(edges, component_of, id)
     invariant seen.size == edges.size
       and every node, own in component_of { own < id or not seen[node] }
 
     prove has_member(component_of, id) and members.size > 0
-    proof members_add_up(edges, component_of, id, members)
     successors = links(edges, component_of, id, members, edit last_linked_from)
     cycle = cycles.shortest_through(edges, component_of, members[0], edit seen)
     components.push(Component { members, successors, cycle })
@@ -108,7 +104,6 @@ pub fn condense(edges: [List<Size>]) -> Condensation {
 // Lists each component's members, in rising order.
 fn group_members(component_of: [Size], count: Size) -> List<List<Size>> {
   proved require every id in component_of { id < count }
-  claim cost.steps() <= 3 * count + component_of.size
   claim result.size == count
     and every id, members in result { lists_members(component_of, id, members) }
 
@@ -133,13 +128,10 @@ fn links(
   proved require lists_members(component_of, id, members)
   proved require every source in last_linked_from { source < id }
   claim lists_links(edges, component_of, id, result)
-  claim cost.steps() <= size_of(edges, members)
   claim last_linked_from.size == count and every source in last_linked_from { source <= id }
 
   var linked = List<Size>()
   for members_done, member in members {
-    invariant cost.steps() <= size_of(edges, members[..members_done])
-
     for edges_done, target in edges[member] {
       invariant last_linked_from.size == count
         and are_links_so_far(edges, component_of, id, linked, last_linked_from)

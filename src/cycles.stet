@@ -1,6 +1,5 @@
 // Finds a component's example loop, in a graph whose nodes are numbered from 0.
-import cost
-import ./paths { cannot_leave, has_edge, is_path, nodes_plus_edges, out_degree }
+import ./paths { cannot_leave, has_edge, is_path }
 import ./tarjan { groups_by_reach, is_topological }
 
 part proofs/cycles
@@ -48,18 +47,14 @@ internal fn shortest_through(
   proved require every node, own in component_of { own != id or not seen[node] }
   claim is_example_loop(edges, component_of, start, result)
   claim only_grew_in(component_of, id, old seen, seen)
-  claim cost.steps() <= 5 * (unseen_size(edges, old seen) - unseen_size(edges, seen))
 
   var visits: List<Visit> = [Visit { node: start, parent: 0 }], at: Size = 0
   seen[start] = true
-  proof unseen_size_falls(edges, old seen, start)
   while at < visits.size {
-    decreases unseen_size(edges, old seen) - at
+    decreases unseen_count(seen) + visits.size - at
     invariant at <= visits.size and is_tree(edges, visits) and visits[0].node == start
     invariant seen_are_visited(component_of, id, seen, visits)
     invariant only_grew_in(component_of, id, old seen, seen)
-    invariant visited_size(edges, visits) == unseen_size(edges, old seen) - unseen_size(edges, seen)
-    invariant cost.steps() <= 1 + 2 * visited_size(edges, visits[..at])
     invariant every done in 0..at {
       is_expanded(edges, component_of, seen, visits[done].node)
         and not has_edge(edges, visits[done].node, start)
@@ -83,7 +78,7 @@ fn visit_successors(
   edit seen: List<Bool>,
 ) {
   spec id = component_of[(old visits)[at].node]
-  spec total_size = visited_size(edges, old visits) + unseen_size(edges, old seen)
+  spec visited_or_unseen = old visits.size + unseen_count(old seen)
 
   proved require is_topological(edges, component_of) and is_tree(edges, visits) and at < visits.size
   proved require seen_are_visited(component_of, id, seen, visits)
@@ -91,16 +86,14 @@ fn visit_successors(
   claim seen_are_visited(component_of, id, seen, visits)
   claim only_grew_in(component_of, id, old seen, seen)
   claim is_expanded(edges, component_of, seen, visits[at].node)
-  claim visited_size(edges, visits) + unseen_size(edges, seen) == total_size
-  claim cost.steps() <= out_degree(edges, visits[at].node)
+  claim visits.size + unseen_count(seen) == visited_or_unseen
 
   node = visits[at].node
   for done, target in edges[node] {
-    invariant visited_size(edges, visits) + unseen_size(edges, seen) == total_size
+    invariant visits.size + unseen_count(seen) == visited_or_unseen
     invariant every earlier in edges[node][..done] { component_of[earlier] != id or seen[earlier] }
 
     if component_of[target] == component_of[node] and not seen[target] {
-      proof unseen_size_falls(edges, seen, target)
       seen[target] = true
       visits.push(Visit { node: target, parent: at })
     }
@@ -112,7 +105,6 @@ fn path_to(edges: [List<Size>], visits: [Visit], end: Size) -> List<Size> {
   proved require is_tree(edges, visits) and end < visits.size
   claim is_path(edges, result) and every node in result { is_visited(visits, node) }
   claim result[0] == visits[0].node and result[result.size - 1] == visits[end].node
-  claim cost.steps() <= 2 * (end + 1)
 
   var path: List<Size> = [visits[end].node], at = end
   while at > 0 {

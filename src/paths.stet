@@ -7,18 +7,6 @@ pub spec fn is_graph(edges: [List<Size>]) -> Bool {
   }
 }
 
-pub spec fn nodes_plus_edges(edges: [List<Size>]) -> Int {
-  claim result >= edges.size
-
-  range_list(0, edges.size).sum(node => 1 + out_degree(edges, node))
-}
-
-pub spec fn out_degree(edges: [List<Size>], node: Int) -> Int {
-  claim result >= 0
-
-  if 0 <= node < edges.size { edges[node].size } else { 0 }
-}
-
 pub spec fn has_edge(edges: [List<Size>], from: Int, to: Int) -> Bool {
   0 <= from < edges.size and any target in edges[from] { target == to }
 }

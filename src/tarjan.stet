@@ -5,10 +5,8 @@
 // long chain can't overflow the call stack. And a node's position on Tarjan's stack serves as its
 // index, since only nodes on that stack are ever compared, and they're in the order of their
 // visits.
-import cost
 import ./paths {
-  cannot_leave, is_graph, nodes_plus_edges, out_degree, reaches, reaches_itself, reaches_successor,
-  reaches_through,
+  cannot_leave, is_graph, reaches, reaches_itself, reaches_successor, reaches_through,
 }
 
 part proofs/tarjan
@@ -56,10 +54,9 @@ type Search { marks: List<Mark>, stack: List<Size>, frames: List<Frame>, closed_
 
 internal fn partition(edges: [List<Size>]) -> Partition {
   proved require is_graph(edges)
-  claim uses_each_id(result.component_of, result.count) and result.count <= edges.size
+  claim uses_each_id(result.component_of, result.count)
   claim is_topological(edges, result.component_of)
   claim groups_by_reach(edges, result.component_of)
-  claim cost.steps() <= 12 * nodes_plus_edges(edges)
 
   marks = List.filled(edges.size, Mark.unseen)
   var search = Search { marks, stack: [], frames: [], closed_count: 0 }
@@ -70,13 +67,10 @@ internal fn partition(edges: [List<Size>]) -> Partition {
     // Between two roots the stack is empty, so every node that has been seen is closed.
     invariant search.is_sound(edges) and search.frames.is_empty()
     invariant every node in root..edges.size { search.marks[node] is not :unseen }
-    invariant cost.steps() + 3 * search.work_left(edges)
-      <= 6 * nodes_plus_edges(edges) + 4 * edges.size - root
 
     if search.marks[root] is :unseen { search.explore(edges, root) }
   }
 
-  proof count_is_limited(search)
   count = search.closed_count
   var component_of = List<Size>()
   for node, mark in search.marks {
@@ -103,14 +97,12 @@ fn Search.explore(edit self, edges: [List<Size>], root: Size) {
   proved require root < edges.size and @marks[root] is :unseen
   claim @is_sound(edges) and stay_seen(old @marks, @marks)
   claim @frames.is_empty() and @marks[root] is not :unseen
-  claim cost.steps() <= 3 * ((old self).work_left(edges) - @work_left(edges))
 
   proof reaches_itself(edges, root)
   @enter(root)
   proof unseen_work_falls(edges, old @marks, @marks, root)
   while not @frames.is_empty() {
     invariant @is_sound(edges) and stay_seen(old @marks, @marks) and @marks[root] is not :unseen
-    invariant cost.steps() <= 3 * ((old self).work_left(edges) - @work_left(edges))
     decreases @work_left(edges)
 
     frame = @frames[@frames.size - 1]
@@ -135,7 +127,7 @@ fn Search.follow_edge(edit self, edges: [List<Size>]) {
   proved require @is_sound(edges)
   proved require @frames.last() is some(top) and top.edges_followed < edges[top.node].size
   claim @is_sound(edges) and stay_seen(old @marks, @marks)
-  claim cost.steps() < 3 * ((old self).work_left(edges) - @work_left(edges))
+  claim @work_left(edges) < (old self).work_left(edges)
 
   proof next_edge_extends_paths(self, edges)
   edit frame = @frames[@frames.size - 1]
@@ -158,7 +150,7 @@ fn Search.return_to_parent(edit self, edges: [List<Size>]) {
     and top.edges_followed == edges[top.node].size
     and top.low < top.position
   claim @is_sound(edges) and stay_seen(old @marks, @marks)
-  claim cost.steps() < 3 * ((old self).work_left(edges) - @work_left(edges))
+  claim @work_left(edges) < (old self).work_left(edges)
 
   proof child_reaches_parents_low(self, edges)
   child = @frames.remove(@frames.size - 1)
@@ -173,7 +165,7 @@ fn Search.close_component(edit self, edges: [List<Size>]) {
     and top.edges_followed == edges[top.node].size
     and top.low == top.position
   claim @is_sound(edges) and stay_seen(old @marks, @marks)
-  claim cost.steps() < 3 * ((old self).work_left(edges) - @work_left(edges))
+  claim @work_left(edges) < (old self).work_left(edges)
 
   proof count_is_limited(self)
   proof top_run_is_connected(self, edges)

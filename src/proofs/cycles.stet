@@ -64,22 +64,5 @@ proof fn is_alone(edges: [List<Size>], component_of: [Size], start: Size, seen: 
   }
 }
 
-// The search's work is paid for by the nodes that it marks as seen, along with their edges.
-pub spec fn unseen_size(edges: [List<Size>], seen: [Bool]) -> Int {
-  claim result >= 0
-  claim if seen.size == edges.size { result <= nodes_plus_edges(edges) }
-
-  range_list(0, seen.size).sum(node => if seen[node] { 0 } else { 1 + out_degree(edges, node) })
-}
-
-spec fn visited_size(edges: [List<Size>], visits: [Visit]) -> Int {
-  claim result >= visits.size
-
-  visits.sum(visit => 1 + out_degree(edges, visit.node))
-}
-
-proof fn unseen_size_falls(edges: [List<Size>], seen: [Bool], node: Size) {
-  require node < seen.size, not seen[node]
-  claim unseen_size(edges, seen.with_item_at(node, true))
-    == unseen_size(edges, seen) - 1 - out_degree(edges, node)
-}
+// The search ends because each visit uses up an unseen node.
+spec fn unseen_count(seen: [Bool]) -> Int { seen.count(is_seen => not is_seen) }

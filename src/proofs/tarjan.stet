@@ -227,6 +227,12 @@ spec fn Search.work_left(self, edges: [List<Size>]) -> Int {
   unseen_work(edges, @marks) + @frames.sum(frame => frame_work(edges, frame)) + @stack.size
 }
 
+spec fn out_degree(edges: [List<Size>], node: Int) -> Int {
+  claim result >= 0
+
+  if 0 <= node < edges.size { edges[node].size } else { 0 }
+}
+
 spec fn frame_work(edges: [List<Size>], frame: Frame) -> Int {
   claim result >= 1
 
