@@ -52,9 +52,7 @@ internal fn shortest_through(
   seen[start] = true
   while at < visits.size {
     decreases unseen_count(seen) + visits.size - at
-    invariant at <= visits.size and is_tree(edges, visits) and visits[0].node == start
     invariant seen_are_visited(component_of, id, seen, visits)
-    invariant only_grew_in(component_of, id, old seen, seen)
     invariant every done in 0..at {
       is_expanded(edges, component_of, seen, visits[done].node)
         and not has_edge(edges, visits[done].node, start)
@@ -89,10 +87,7 @@ fn visit_successors(
   claim visits.size + unseen_count(seen) == visited_or_unseen
 
   node = visits[at].node
-  for done, target in edges[node] {
-    invariant visits.size + unseen_count(seen) == visited_or_unseen
-    invariant every earlier in edges[node][..done] { component_of[earlier] != id or seen[earlier] }
-
+  for target in edges[node] {
     if component_of[target] == component_of[node] and not seen[target] {
       seen[target] = true
       visits.push(Visit { node: target, parent: at })

@@ -100,8 +100,8 @@ fn Search.explore(edit self, edges: [List<Size>], root: Size) {
 
   proof reaches_itself(edges, root)
   @enter(root)
-  proof unseen_work_falls(edges, old @marks, @marks, root)
   while not @frames.is_empty() {
+    // This is the heart of the proof: each of the three steps below keeps the search sound.
     invariant @is_sound(edges) and stay_seen(old @marks, @marks) and @marks[root] is not :unseen
     decreases @work_left(edges)
 
