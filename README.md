@@ -66,6 +66,6 @@ The first four are about calls that return, with functions that have no effects.
 - That the result has no node that the listed ones don't lead to, and that the first node with a key is the one kept.
 - That `successors` is called once for each node, and that its failure is passed on.
 - That numbering your nodes, and putting them back into the result, ends without a panic.
-- That the work is linear. test/large_graphs.stet runs six shapes of a million nodes, including chains and rings.
+- That the work is linear. test/shapes.stet has twelve shapes, such as chains, hubs, many triangles and dense graphs, each with every node listed and with just an entry point. test/large_graphs.stet fails if one with a million nodes or edges takes 25 times as long as small ones of the same total size, and test/shapes.tests fails if the memory that's asked for grows faster than the graph.
 
 The tests also compare the answers with a slow model, on every graph of up to four nodes and on generated ones, and with Stet's `graph` library on larger ones.

@@ -1,52 +1,49 @@
-// Runs graphs of a million nodes, in the shapes that would overflow the stack if anything recursed,
-// or take hours if some step were quadratic.
-import scc
+// Runs each shape with a million nodes or edges. That would overflow the stack if anything
+// recursed.
+//
+// To see that the work is linear on a machine of any speed, it first times many small graphs of the
+// same shape, which add up to the same size. The large one may take a fixed multiple of that.
+import tasks
+import unix
+import ./shapes { Listing, Sample, Shape }
 
-const size = 1_000_000
-const last = size - 1
+const small_size = 60 * 60
+const large_size = 1020 * 1020
 
-data Totals { components: Int, links: Int = 0, nodes_on_loops: Int = 0 }
+// The large graph takes up to 5 times as long, since it doesn't fit in the processor's caches. Even
+// a quadratic step as cheap as clearing a list of Bools for each triangle makes that 90.
+const allowed_slowdown = 25
 
 fn main() {
-  check("a chain", Totals { components: size, links: last }, chain)
-  check("a chain, backward", Totals { components: size, links: last }, backward_chain)
-  check("a ring", Totals { components: 1, nodes_on_loops: size }, ring)
-  check("a two-way ring", Totals { components: 1, nodes_on_loops: 2 }, two_way_ring)
-  check("a hub with every edge twice", Totals { components: size, links: last }, hub)
-  check("pairs", Totals { components: size / 2, links: size / 2 - 1, nodes_on_loops: size }, pairs)
-}
-
-fn chain(node: Int) -> List<Int> {
-  if node < last { [node + 1] } else { [] }
-}
-
-fn backward_chain(node: Int) -> List<Int> {
-  if node > 0 { [node - 1] } else { [] }
-}
-
-fn ring(node: Int) -> List<Int> { [(node + 1) % size] }
-fn two_way_ring(node: Int) -> List<Int> { [(node + 1) % size, (node + last) % size] }
-
-fn hub(node: Int) -> List<Int> {
-  if node == 0 { List.filled_by(2 * last, edge => 1 + edge % last) } else { [] }
-}
-
-fn pairs(node: Int) -> List<Int> {
-  partner = node ^ 1
-  if node >= 2 { [node - 2, partner] } else { [partner] }
-}
-
-fn check(shape: Str, expected: Totals, successors: fn(Int) -> List<Int>) {
-  nodes = List.filled_by(size, node => Int(node))
-  start = Clock.monotonic()
-  components = scc.find(nodes, successors).components
-  Console.print("{shape}: {(Clock.monotonic() - start).ms()} ms")
-
-  found = Totals {
-    components: components.size,
-    links: components.sum(component => component.successors.size),
-    nodes_on_loops: components.sum(component => component.cycle?.size else 0),
+  for shape in Shape.all {
+    for listing in Listing.all { check_growth(shape, listing) }
   }
+}
 
-  if found != expected { panic("{shape} has {found}, and should have {expected}") }
+fn check_growth(shape: Shape, listing: Listing) {
+  small = Sample { shape, listing, size: small_size }
+  large = Sample { shape, listing, size: large_size }
+  in_pieces = cpu_time(() => {
+    for _ in 0..large_size / small_size { small.check() }
+  })
+
+  // The limit stops a quadratic run, which could otherwise go on for hours.
+  limit = in_pieces * allowed_slowdown
+  whole = cpu_time(() => {
+    tasks.isolated(
+      limits: tasks.Limits { cpu: :total(limit) },
+      () => large.check(),
+    ) catch tasks.StopReport(report) {
+      panic("{large} had {limit} to finish, but: {report}")
+    }
+  })
+
+  Console.print("{shape}, {listing}: {whole.ms()} ms, or {in_pieces.ms()} ms in small pieces")
+}
+
+// Unlike the time on a clock, this leaves out the other programs on a busy machine.
+fn cpu_time(work: fn()) -> Duration {
+  start = unix.Process.read_clock(:thread)
+  work()
+  Duration.from_ms((unix.Process.read_clock(:thread) - start) / 1_000_000)
 }
