@@ -40,3 +40,19 @@ pub fn distance(edges: [List<Size>], from: Size, to: Size) -> Int? {
 pub fn reach_each_other(edges: [List<Size>], a: Size, b: Size) -> Bool {
   distance(edges, a, b) is not none and distance(edges, b, a) is not none
 }
+
+// The nodes that `listed` leads to: those first, then those that are one edge away, and so on. Of
+// the nodes that share a key, only the first is kept, and only its edges are followed.
+pub fn breadth_first(edges: [List<Size>], listed: [Size], keys: [Int]) -> List<Size> {
+  var met = List<Size>(), level = copy listed
+  while not level.is_empty() {
+    start = met.size
+    for node in level {
+      if not met.any(earlier => keys[earlier] == keys[node]) { met.push(node) }
+    }
+
+    level = met[start..].flat_map(node => edges[node])
+  }
+
+  met
+}

@@ -34,6 +34,30 @@ test "a successor that wasn't listed is a node too" {
   expect graph.components.map(component => component.members) == [[8], [4, 2, 1]]
 }
 
+test "listed members come first, and then the others, breadth first" {
+  // A depth-first search would meet "a1" before "b".
+  arrows = [
+    ("top", "a"),
+    ("top", "b"),
+    ("a", "a1"),
+    ("b", "b1"),
+    ("a1", "z"),
+    ("b1", "z"),
+    ("z", "z1"),
+    ("z1", "top"),
+  ]
+
+  nodes: List<Text> = ["top", "z"]
+  graph = scc.find(nodes, node => targets_of(node, arrows))
+  expect graph.components.size == 1
+  expect graph.components[0].members == ["top", "z", "a", "b", "z1", "a1", "b1"]
+}
+
+test "listed nodes that are already in order keep it, with or without edges between them" {
+  graph = scc.find([5, 9, 2, 7], node => if node == 5 { [7, 5, 2] } else { [] })
+  expect graph.components.map(component => component.members) == [[5], [9], [2], [7]]
+}
+
 test "successors is called once for each node, however often it's listed or pointed to" {
   var asked = List<Int>()
   graph = scc.find([2, 1, 2], node => {
@@ -54,6 +78,14 @@ test "nodes with equal keys are one node, and the first stands for them all" {
   expect graph.components.size == 1 and graph.component_of("peak") == 0
   expect graph.components[0].members == [stations[0]]
   expect graph.components[0].cycle is some(cycle) and cycle == [stations[0]]
+}
+
+test "of two unlisted nodes with one key, the nearer is kept, and only its edges are followed" {
+  arrows = [("app", "ui"), ("app", "DB"), ("ui", "db"), ("DB", "log"), ("db", "mail")]
+  nodes: List<Text> = ["app"]
+  graph = scc.find_by(nodes, node => node.lower_ascii(), node => targets_of(node, arrows))
+  expect graph.components.map(component => component.members) == [["app"], ["ui"], ["DB"], ["log"]]
+  expect graph.component_of("mail") is none
 }
 
 data Unreadable { node: Int }
