@@ -34,7 +34,8 @@ fn check_growth(shape: Shape, listing: Listing) {
       limits: tasks.Limits { cpu: :total(limit) },
       () => large.check(),
     ) catch tasks.StopReport(report) {
-      panic("{large} had {limit} to finish, but: {report}")
+      Console.print("{shape}, {listing}: stopped, with a limit of {limit}: {report}")
+      panic("a large graph was too slow, or its check panicked")
     }
   })
 
