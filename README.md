@@ -56,13 +56,12 @@ Nodes are looked up in a hash map, and the rest of the work is linear. Nothing r
 - Every listed node, and every successor, is in exactly one component, and `component_of` says which. No component is empty.
 - Two nodes share a component exactly when each can reach the other.
 - A component lists just the others that it has an edge to, each once. They all come later, so the links have no cycle.
-- A component has a loop exactly when it has several members, or its one member points to itself. The loop follows real edges, and stays within the component.
+- A component has a loop exactly when it has several members, or its one member points to itself. The loop follows real edges, and stays within the component. It starts at the first member, repeats no node, and is as short as any loop through that member.
 - Once the nodes have been numbered, finding the components, links and loops always ends, and never panics or overflows the stack.
 
 The first four are about calls that return, with functions that have no effects. Generic code is proved for the types and closures that it's given, so proved.stet gives it any table of edges between Texts, and any table of edges and keys for Ints. The claims are on `find` and `find_by` in scc.stet, and `condense` in src/condensation.stet.
 
 ## What's only tested
-- That a loop is a shortest one through its first member, and repeats no node.
 - That the result has no node that the listed ones don't lead to, and that the first node with a key is the one kept.
 - That `successors` is called once for each node, and that its failure is passed on.
 - That numbering your nodes, and putting them back into the result, ends without a panic.

@@ -1,6 +1,6 @@
 // Builds the graph of components, for a graph whose nodes are numbered from 0.
 import ./cycles { is_example_loop }
-import ./paths { is_graph }
+import ./paths { has_no_repeats, is_graph }
 import ./tarjan { Partition, groups_by_reach, has_member, is_topological, uses_each_id }
 
 part proofs/condensation
@@ -65,12 +65,6 @@ spec fn lists_links(edges: [List<Size>], component_of: [Size], id: Int, linked: 
 spec fn has_link(edges: [List<Size>], component_of: [Size], from: Int, to: Int) -> Bool {
   any node, targets in edges {
     component_of.get(node) == from and any target in targets { component_of.get(target) == to }
-  }
-}
-
-spec fn has_no_repeats(ids: [Size]) -> Bool {
-  every j in 0..ids.size {
-    every i in 0..j { ids[i] != ids[j] }
   }
 }
 

@@ -1,5 +1,5 @@
 // Finds a component's example loop, in a graph whose nodes are numbered from 0.
-import ./paths { cannot_leave, has_edge, is_path }
+import ./paths { Walk, cannot_leave, has_edge, has_no_repeats, is_path }
 import ./tarjan { groups_by_reach, is_topological }
 
 part proofs/cycles
@@ -9,8 +9,17 @@ spec fn is_cycle(edges: [List<Size>], nodes: [Size]) -> Bool {
   is_path(edges, nodes) and has_edge(edges, nodes[nodes.size - 1], nodes[0])
 }
 
-// A loop begins at `start`, and stays within its component. There's none only if `start` is alone
-// there, and doesn't point to itself.
+// No loop that begins at `start` has fewer than `size` nodes, even if it leaves the component.
+spec fn has_no_shorter_cycle(edges: [List<Size>], start: Size, size: Int) -> Bool {
+  opaque
+
+  every other: Walk {
+    if is_cycle(edges, other.nodes) and other.nodes[0] == start { other.nodes.size >= size }
+  }
+}
+
+// A loop is a shortest one from `start`, repeats no node, and stays within its component. There's
+// none only if `start` is alone there, and doesn't point to itself.
 pub spec fn is_example_loop(
   edges: [List<Size>],
   component_of: [Size],
@@ -21,6 +30,8 @@ pub spec fn is_example_loop(
   match example {
     some(cycle) => is_cycle(edges, cycle)
       and cycle[0] == start
+      and has_no_repeats(cycle)
+      and has_no_shorter_cycle(edges, start, cycle.size)
       and every node in cycle { component_of.get(node) == id }
     none => not has_edge(edges, start, start)
       and every node, own in component_of { own != id or node == start }
@@ -53,12 +64,17 @@ internal fn shortest_through(
   while at < visits.size {
     decreases unseen_count(seen) + visits.size - at
     invariant seen_are_visited(component_of, id, seen, visits)
+    invariant is_breadth_first(edges, visits, at)
     invariant every done in 0..at {
       is_expanded(edges, component_of, seen, visits[done].node)
         and not has_edge(edges, visits[done].node, start)
     }
 
-    if edges[visits[at].node].has(start) { return path_to(edges, visits, at) }
+    if edges[visits[at].node].has(start) {
+      proof first_way_back_is_shortest(edges, component_of, seen, visits, at)
+      return path_to(edges, visits, at)
+    }
+
     visit_successors(edges, component_of, at, edit visits, edit seen)
     at += 1
   }
@@ -80,6 +96,9 @@ fn visit_successors(
 
   proved require is_topological(edges, component_of) and is_tree(edges, visits) and at < visits.size
   proved require seen_are_visited(component_of, id, seen, visits)
+  proved require is_breadth_first(edges, visits, at)
+  proved require every done in 0..at { is_expanded(edges, component_of, seen, visits[done].node) }
+  claim is_breadth_first(edges, visits, at)
   claim is_tree(edges, visits) and (old visits).is_prefix_of(visits)
   claim seen_are_visited(component_of, id, seen, visits)
   claim only_grew_in(component_of, id, old seen, seen)
@@ -97,7 +116,8 @@ fn visit_successors(
 
 // Lists the nodes on the way from the first visit to visit `end`.
 fn path_to(edges: [List<Size>], visits: [Visit], end: Size) -> List<Size> {
-  proved require is_tree(edges, visits) and end < visits.size
+  proved require is_tree(edges, visits) and are_distinct(visits) and end < visits.size
+  claim result.size == depth(visits, end) + 1 and has_no_repeats(result)
   claim is_path(edges, result) and every node in result { is_visited(visits, node) }
   claim result[0] == visits[0].node and result[result.size - 1] == visits[end].node
 
@@ -107,6 +127,10 @@ fn path_to(edges: [List<Size>], visits: [Visit], end: Size) -> List<Size> {
       and path.size > 0
       and path[0] == visits[end].node
       and path[path.size - 1] == visits[at].node
+    invariant path.size + depth(visits, at) == depth(visits, end) + 1
+    invariant has_no_repeats(path) and every node in path {
+      every earlier in 0..at { visits[earlier].node != node }
+    }
 
     at = visits[at].parent
     path.push(visits[at].node)

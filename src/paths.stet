@@ -15,8 +15,14 @@ pub spec fn is_path(edges: [List<Size>], nodes: [Size]) -> Bool {
   nodes.size > 0 and every i in 1..nodes.size { has_edge(edges, nodes[i - 1], nodes[i]) }
 }
 
+pub spec fn has_no_repeats(ids: [Size]) -> Bool {
+  every j in 0..ids.size {
+    every i in 0..j { ids[i] != ids[j] }
+  }
+}
+
 // Unlike a List, this can be of any length.
-spec data Walk { nodes: List<Size> }
+pub spec data Walk { nodes: List<Size> }
 
 spec fn Walk.joins(self, edges: [List<Size>], from: Size, to: Size) -> Bool {
   is_path(edges, @nodes) and @nodes[0] == from and @nodes[@nodes.size - 1] == to

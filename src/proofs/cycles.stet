@@ -10,6 +10,40 @@ spec fn is_tree(edges: [List<Size>], visits: [Visit]) -> Bool {
   }
 }
 
+spec fn are_distinct(visits: [Visit]) -> Bool {
+  every j in 0..visits.size {
+    every i in 0..j { visits[i].node != visits[j].node }
+  }
+}
+
+// The visits are in the order of their parents, and none has a parent that's later than `at`.
+spec fn parents_rise(visits: [Visit], at: Int) -> Bool {
+  every j in 0..visits.size {
+    visits[j].parent <= at and every i in 0..j { visits[i].parent <= visits[j].parent }
+  }
+}
+
+// Each node is visited once, and its parent is the first visit that points to it.
+spec fn is_breadth_first(edges: [List<Size>], visits: [Visit], at: Int) -> Bool {
+  are_distinct(visits) and parents_rise(visits, at) and every j in 1..visits.size {
+    every i in 0..j {
+      if i < visits[j].parent { not has_edge(edges, visits[i].node, visits[j].node) }
+    }
+  }
+}
+
+// How many parents lie between visit `at` and the start.
+spec fn depth(visits: [Visit], at: Int) -> Int {
+  claim 0 <= result <= max(at, 0)
+  decreases max(at, 0)
+
+  if 0 < at < visits.size and visits[at].parent < at {
+    depth(visits, visits[at].parent) + 1
+  } else {
+    0
+  }
+}
+
 spec fn is_visited(visits: [Visit], node: Int) -> Bool {
   any visit in visits { visit.node == node }
 }
@@ -61,6 +95,104 @@ proof fn is_alone(edges: [List<Size>], component_of: [Size], start: Size, seen: 
 
     // Nor does one leave that set without `start`, so `other` would have no way back.
     cannot_leave(edges, found.with_item_at(start, false), other, start)
+  }
+}
+
+// A later visit is never nearer to the start than an earlier one.
+proof fn depths_rise(edges: [List<Size>], visits: [Visit], at: Int, early: Size, late: Size) {
+  require is_tree(edges, visits), parents_rise(visits, at), early <= late < visits.size
+  claim depth(visits, early) <= depth(visits, late)
+  decreases late
+
+  if early > 0 {
+    depths_rise(edges, visits, at, visits[early].parent, visits[late].parent)
+  }
+}
+
+// The search has dealt with each visit before `at`, and none of them points to the start.
+spec fn has_searched(
+  edges: [List<Size>],
+  component_of: [Size],
+  seen: [Bool],
+  visits: [Visit],
+  at: Int,
+) -> Bool {
+  opaque
+
+  is_topological(edges, component_of)
+    and is_tree(edges, visits)
+    and 0 <= at < visits.size
+    and is_breadth_first(edges, visits, at)
+    and seen_are_visited(component_of, component_of[visits[0].node], seen, visits)
+    and every done in 0..at {
+      is_expanded(edges, component_of, seen, visits[done].node)
+        and not has_edge(edges, visits[done].node, visits[0].node)
+    }
+}
+
+// A path from the start can't get ahead of the search. After fewer steps than visit `at` is deep,
+// it has either left the component for good, or is at a visit that has been dealt with.
+proof fn cannot_outrun(
+  edges: [List<Size>],
+  component_of: [Size],
+  seen: [Bool],
+  visits: [Visit],
+  at: Size,
+  walk: Walk,
+  steps: Int,
+) {
+  spec id = component_of[visits[0].node]
+  spec path = walk.nodes
+
+  require has_searched(edges, component_of, seen, visits, at)
+  require is_path(edges, path), path[0] == visits[0].node
+  require 0 <= steps < path.size, steps < depth(visits, at)
+
+  claim path[steps] < edges.size
+  claim component_of[path[steps]] > id or any done in 0..at {
+    visits[done].node == path[steps] and depth(visits, done) <= steps
+  }
+
+  decreases steps
+
+  if steps == 0 { return }
+  cannot_outrun(edges, component_of, seen, visits, at, walk, steps - 1)
+  prove has_edge(edges, path[steps - 1], path[steps])
+  prove every from in 0..at {
+    every to in 0..visits.size {
+      if has_edge(edges, visits[from].node, visits[to].node) and depth(visits, from) < steps {
+        to < at and depth(visits, to) <= steps
+      }
+    }
+  } by {
+    if to > 0 {
+      prove visits[to].parent <= from
+      depths_rise(edges, visits, at, visits[to].parent, from)
+    }
+
+    if to >= at { depths_rise(edges, visits, at, at, to) }
+  }
+}
+
+// A shorter loop would end at a visit that has been dealt with, but none of those points back.
+proof fn first_way_back_is_shortest(
+  edges: [List<Size>],
+  component_of: [Size],
+  seen: [Bool],
+  visits: [Visit],
+  at: Size,
+) {
+  require has_searched(edges, component_of, seen, visits, at)
+  claim has_no_shorter_cycle(edges, visits[0].node, depth(visits, at) + 1)
+
+  prove every other: Walk {
+    if is_cycle(edges, other.nodes) and other.nodes[0] == visits[0].node {
+      other.nodes.size > depth(visits, at)
+    }
+  } by {
+    if other.nodes.size <= depth(visits, at) {
+      cannot_outrun(edges, component_of, seen, visits, at, other, other.nodes.size - 1)
+    }
   }
 }
 
