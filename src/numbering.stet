@@ -1,13 +1,19 @@
 // Numbers the user's nodes from 0, so that the rest of the package can work with lists alone.
-import ./paths { is_graph }
+import ./paths { has_edge, is_graph, reaches, reaches_itself, reaches_successor, reaches_through }
+
+part proofs/numbering
 
 pub data NumberedGraph<Node: Owned, K: Key + Owned> {
   nodes: List<Node>,
   numbers: Map<K, Size>,
   edges: List<List<Size>>,
+
+  // The numbers of the listed nodes, for claims to name. They aren't stored.
+  roots: ProofOnly<List<Size>>,
 }
 
-// It has every listed node, one node for each key, and the edges that `successors` gives.
+// It has every listed node and no node that they don't lead to, one node for each key, and the
+// edges that `successors` gives.
 pub spec fn NumberedGraph.stands_for(
   self,
   listed: [Node],
@@ -16,10 +22,16 @@ pub spec fn NumberedGraph.stands_for(
 ) -> Bool {
   are_numbered(@nodes, @numbers, key_of)
     and (every node in listed { @numbers.has(key_of(node)) })
+    and are_numbers_of(@roots, listed, @numbers, key_of)
+    and (every number in 0..@nodes.size { is_reached_from(@edges, @roots, number) })
     and @edges.size == @nodes.size
     and every from, row in @edges {
       are_numbers_of(row, successors(@nodes[from]), @numbers, key_of)
     }
+}
+
+spec fn is_reached_from(edges: [List<Size>], roots: [Size], node: Size) -> Bool {
+  any root in roots { reaches(edges, root, node) }
 }
 
 // `numbers` takes each node's key to its position, and has no other keys.
@@ -58,17 +70,23 @@ pub fn number_graph<Node: Copy + Owned, K: Key + Owned, E>(
   claim if succeeds { result.stands_for(listed, key_of, successors) }
 
   var nodes = List<Node>(), numbers = Map<K, Size>(), edges = List<List<Size>>()
-  _ = number_all(listed, key_of, edit nodes, edit numbers)
+  roots = number_all(listed, key_of, edit nodes, edit numbers)
   while edges.size < nodes.size {
     invariant every from, row in edges {
       are_numbers_of(row, successors(nodes[from]), numbers, key_of)
     }
 
+    invariant are_led_to(edges, roots, nodes.size)
+
     targets = successors(nodes[edges.size])
     edges.push(number_all(targets, key_of, edit nodes, edit numbers))
   }
 
-  NumberedGraph { nodes, numbers, edges }
+  prove every number in 0..nodes.size { is_reached_from(edges, roots, number) } by {
+    leads_back_to_root(edges, roots, number)
+  }
+
+  NumberedGraph { nodes, numbers, edges, roots: proof_only(roots) }
 }
 
 // Returns the number of each node in a batch. One whose key is new gets the next number.
@@ -82,6 +100,7 @@ fn number_all<Node: Copy + Owned, K: Key + Owned>(
   claim every _, known in numbers { known < nodes.size }
   claim every known in result { known < nodes.size }
   claim only_grew(old nodes, nodes, old numbers, numbers)
+  claim every number in old nodes.size..nodes.size { result.has(number) }
   claim are_numbers_of(result, batch, numbers, key_of)
   claim if are_numbered(old nodes, old numbers, key_of) { are_numbered(nodes, numbers, key_of) }
 
