@@ -55,6 +55,7 @@ Nodes are looked up in a hash map, and the rest of the work is linear. Nothing r
 ## What's proved
 - Every listed node, and every successor, is in exactly one component, and `component_of` says which. No component is empty.
 - The result has no node that the listed ones don't lead to.
+- The node that's kept for a key is the first that was met. Members are in the order that they were met: the listed ones, and then the others, breadth first.
 - Two nodes share a component exactly when each can reach the other.
 - A component lists just the others that it has an edge to, each once. They all come later, so the links have no cycle.
 - A component has a loop exactly when it has several members, or its one member points to itself. The loop follows real edges, and stays within the component. It starts at the first member, repeats no node, and is as short as any loop through that member.
@@ -63,7 +64,6 @@ Nodes are looked up in a hash map, and the rest of the work is linear. Nothing r
 The first four are about calls that return, with functions that have no effects. Generic code is proved for the types and closures that it's given, so proved.stet gives it any table of edges between Texts, and any table of edges and keys for Ints. The claims are on `find` and `find_by` in scc.stet, and `condense` in src/condensation.stet.
 
 ## What's only tested
-- That the first node with a key is the one kept.
 - That `successors` is called once for each node, and that its failure is passed on.
 - That numbering your nodes, and putting them back into the result, ends without a panic.
 - That the work is linear. test/shapes.stet has twelve shapes, such as chains, hubs, many triangles and dense graphs, each with every node listed and with just an entry point. test/large_graphs.stet fails if one with a million nodes or edges takes 25 times as long as small ones of the same total size, and test/shapes.tests fails if the memory that's asked for grows faster than the graph.

@@ -12,8 +12,8 @@ pub data NumberedGraph<Node: Owned, K: Key + Owned> {
   roots: ProofOnly<List<Size>>,
 }
 
-// It has every listed node and no node that they don't lead to, one node for each key, and the
-// edges that `successors` gives.
+// It has every listed node and no node that they don't lead to, the first node for each key, and
+// the edges that `successors` gives.
 pub spec fn NumberedGraph.stands_for(
   self,
   listed: [Node],
@@ -25,6 +25,7 @@ pub spec fn NumberedGraph.stands_for(
     and are_numbers_of(@roots, listed, @numbers, key_of)
     and (every number in 0..@nodes.size { is_reached_from(@edges, @roots, number) })
     and @edges.size == @nodes.size
+    and are_in_order_met(@nodes, @roots, @edges, listed, successors)
     and every from, row in @edges {
       are_numbers_of(row, successors(@nodes[from]), @numbers, key_of)
     }
@@ -32,6 +33,40 @@ pub spec fn NumberedGraph.stands_for(
 
 spec fn is_reached_from(edges: [List<Size>], roots: [Size], node: Size) -> Bool {
   any root in roots { reaches(edges, root, node) }
+}
+
+// The nodes are met by reading `listed`, and then the successors of each node in turn, which is
+// breadth first. Each is the very one that was met first with its key, and comes before all those
+// that were first met later.
+spec fn are_in_order_met<Node: Owned>(
+  nodes: [Node],
+  roots: [Size],
+  edges: [List<Size>],
+  listed: [Node],
+  successors: fn(Node) -> List<Node>,
+) -> Bool {
+  every number, node in nodes {
+    is_first_met_in(listed, roots, node, number) or any from in 0..edges.size {
+      from < number
+        and is_first_met_in(successors(nodes[from]), edges[from], node, number)
+        and are_below(roots, number)
+        and every earlier in 0..from { are_below(edges[earlier], number) }
+    }
+  }
+}
+
+// `row` has the numbers of `batch`. The batch has `node`, and only lower numbers come before it.
+spec fn is_first_met_in<Node: Owned>(batch: [Node], row: [Size], node: Node, number: Int) -> Bool {
+  any at in 0..row.size {
+    at < batch.size
+      and row[at] == number
+      and identical(batch[at], node)
+      and every before in 0..at { row[before] < number }
+  }
+}
+
+spec fn are_below(row: [Size], limit: Int) -> Bool {
+  every number in row { number < limit }
 }
 
 // `numbers` takes each node's key to its position, and has no other keys.
@@ -77,6 +112,7 @@ pub fn number_graph<Node: Copy + Owned, K: Key + Owned, E>(
     }
 
     invariant are_led_to(edges, roots, nodes.size)
+    invariant are_in_order_met(nodes, roots, edges, listed, successors)
 
     targets = successors(nodes[edges.size])
     edges.push(number_all(targets, key_of, edit nodes, edit numbers))
@@ -101,6 +137,10 @@ fn number_all<Node: Copy + Owned, K: Key + Owned>(
   claim every known in result { known < nodes.size }
   claim only_grew(old nodes, nodes, old numbers, numbers)
   claim every number in old nodes.size..nodes.size { result.has(number) }
+  claim every number in old nodes.size..nodes.size {
+    is_first_met_in(batch, result, nodes[number], number)
+  }
+
   claim are_numbers_of(result, batch, numbers, key_of)
   claim if are_numbered(old nodes, old numbers, key_of) { are_numbered(nodes, numbers, key_of) }
 
