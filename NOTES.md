@@ -12,7 +12,9 @@
 4. Links only lead to later components, so they never form a cycle.
 5. A component has an example loop exactly when it has several members, or its one member points to itself. The loop follows real edges, and stays within the component.
 6. Apart from looking up nodes, the work is linear in nodes and edges.
-7. A long chain doesn't overflow the stack.
+7. A long chain doesn't overflow the stack, and no graph causes a panic.
+8. The result has no node that the listed ones don't lead to.
+9. An example loop is a shortest one through its component's first member, and repeats no node.
 
 ## Other rules
 - A component's members are in the order that they were met: the listed nodes first, and then the others, breadth first.

@@ -50,7 +50,7 @@ A component comes before those that it points to. If your edges mean "depends on
 
 A successor that you didn't list is a node too, so it's enough to list the entry points, as long as they lead to finitely many nodes. `successors` is called once for each node. It may read files or fail, and its failure is passed on to you.
 
-Nodes are looked up in a hash map, and the rest of the work is linear. Nothing recurses, so a long chain can't overflow the stack. A chain of a million Ints takes under half a second.
+Nodes are looked up in a hash map, and the rest of the work is linear. Nothing recurses, so a long chain can't overflow the stack. A chain of a million Ints takes about half a second.
 
 ## What's proved
 - Every listed node, and every successor, is in exactly one component, and `component_of` says which. No component is empty.
@@ -59,13 +59,19 @@ Nodes are looked up in a hash map, and the rest of the work is linear. Nothing r
 - Two nodes share a component exactly when each can reach the other.
 - A component lists just the others that it has an edge to, each once. They all come later, so the links have no cycle.
 - A component has a loop exactly when it has several members, or its one member points to itself. The loop follows real edges, and stays within the component. It starts at the first member, repeats no node, and is as short as any loop through that member.
-- Once the nodes have been numbered, finding the components, links and loops always ends, and never panics or overflows the stack.
+- `find` and `find_by` never panic or overflow the stack, unless a function that you gave them does. Nor does `component_of`.
+- Once the nodes have been numbered, finding the components, links and loops always ends.
 
-The first four are about calls that return, with functions that have no effects. Generic code is proved for the types and closures that it's given, so proved.stet gives it any table of edges between Texts, and any table of edges and keys for Ints. The claims are on `find` and `find_by` in scc.stet, and `condense` in src/condensation.stet.
+## Where the proofs stop
+- They're about functions that have no effects, though `successors` may fail. One that reads files runs the same code, but isn't covered.
+- Generic code is proved for the types and closures that it's given. So proved.stet gives it any table of edges between Texts, any table of edges and keys for Ints, and any table that fails on a node that it lacks. `never panics` is claimed of those three calls.
+- What's said of the result is about the calls that return one. Running out of memory isn't ruled out.
+- The claims on the result are on `find` and `find_by` in scc.stet. They're written in terms of `stands_for` in src/numbering.stet, and `is_right_for` in src/condensation.stet.
 
 ## What's only tested
-- That `successors` is called once for each node, and that its failure is passed on.
-- That numbering your nodes, and putting them back into the result, ends without a panic.
-- That the work is linear. test/shapes.stet has twelve shapes, such as chains, hubs, many triangles and dense graphs, each with every node listed and with just an entry point. test/large_graphs.stet fails if one with a million nodes or edges takes 25 times as long as small ones of the same total size, and test/shapes.tests fails if the memory that's asked for grows faster than the graph.
+- That the work is linear. test/shapes.stet has twelve shapes, such as chains, hubs, many triangles and dense graphs, each with every node listed and with just an entry point. test/large_graphs.stet fails if one with a million nodes or edges takes 25 times as long as small ones of the same total size, and test/shapes.tests fails if the memory that's asked for grows faster than the graph. A cheap step that's slow only on some other shape could pass both.
+- That numbering your nodes ends, if they lead to finitely many.
+- That `successors` is called once for each node, and that the search stops at its first failure.
+- The order of a component's links, and that nodes which are already in topological order keep it.
 
 The tests also compare the answers with a slow model, on every graph of up to four nodes and on generated ones, and with Stet's `graph` library on larger ones.

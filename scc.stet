@@ -82,11 +82,11 @@ fn with_nodes<Node: Copy + Owned>(component: Component<Size>, nodes: [Node]) -> 
 
 // The user's graph was numbered faithfully, its components were found, and this graph says the same
 // of the user's nodes as those do of their numbers.
-pub spec fn ComponentGraph.is_right_for(
+pub spec fn ComponentGraph.is_right_for<Node: Owned, K: Key + Owned, E>(
   self,
   listed: [Node],
   key_of: fn(Node) -> K,
-  successors: fn(Node) -> List<Node>,
+  successors: fn(Node) -> List<Node> fails E,
 ) -> Bool {
   @numbered.stands_for(listed, key_of, successors)
     and @condensed.is_right_for(@numbered.edges)
@@ -105,17 +105,19 @@ pub spec fn ComponentGraph.is_right_for(
 
 // Someone who works through the components in order has never passed a node's successor before they
 // get to that node, and only meets the two together if they've been shown a loop.
-pub spec fn ComponentGraph.is_safe_order(
+pub spec fn ComponentGraph.is_safe_order<Node: Owned, K: Key + Owned, E>(
   self,
   key_of: fn(Node) -> K,
-  successors: fn(Node) -> List<Node>,
+  successors: fn(Node) -> List<Node> fails E,
 ) -> Bool {
   every id, component in @components {
     every member in component.members {
-      @component_of(key_of(member)) == id and every next in successors(member) {
-        @component_of(key_of(next)) is some(other)
-          and (other > id or (other == id and component.cycle is not none))
-      }
+      @component_of(key_of(member)) == id
+        and successors(member) returns targets
+        and every next in targets {
+          @component_of(key_of(next)) is some(other)
+            and (other > id or (other == id and component.cycle is not none))
+        }
     }
   }
 }

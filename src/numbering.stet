@@ -14,21 +14,21 @@ pub data NumberedGraph<Node: Owned, K: Key + Owned> {
 
 // It has every listed node and no node that they don't lead to, the first node for each key, and
 // the edges that `successors` gives.
-pub spec fn NumberedGraph.stands_for(
+pub spec fn NumberedGraph.stands_for<Node: Owned, K: Key + Owned, E>(
   self,
   listed: [Node],
   key_of: fn(Node) -> K,
-  successors: fn(Node) -> List<Node>,
+  successors: fn(Node) -> List<Node> fails E,
 ) -> Bool {
   are_numbered(@nodes, @numbers, key_of)
     and (every node in listed { @numbers.has(key_of(node)) })
     and are_numbers_of(@roots, listed, @numbers, key_of)
     and (every number in 0..@nodes.size { is_reached_from(@edges, @roots, number) })
     and @edges.size == @nodes.size
+    and (every from, row in @edges {
+      successors(@nodes[from]) returns batch and are_numbers_of(row, batch, @numbers, key_of)
+    })
     and are_in_order_met(@nodes, @roots, @edges, listed, successors)
-    and every from, row in @edges {
-      are_numbers_of(row, successors(@nodes[from]), @numbers, key_of)
-    }
 }
 
 spec fn is_reached_from(edges: [List<Size>], roots: [Size], node: Size) -> Bool {
@@ -38,17 +38,18 @@ spec fn is_reached_from(edges: [List<Size>], roots: [Size], node: Size) -> Bool 
 // The nodes are met by reading `listed`, and then the successors of each node in turn, which is
 // breadth first. Each is the very one that was met first with its key, and comes before all those
 // that were first met later.
-spec fn are_in_order_met<Node: Owned>(
+spec fn are_in_order_met<Node: Owned, E>(
   nodes: [Node],
   roots: [Size],
   edges: [List<Size>],
   listed: [Node],
-  successors: fn(Node) -> List<Node>,
+  successors: fn(Node) -> List<Node> fails E,
 ) -> Bool {
   every number, node in nodes {
     is_first_met_in(listed, roots, node, number) or any from in 0..edges.size {
       from < number
-        and is_first_met_in(successors(nodes[from]), edges[from], node, number)
+        and successors(nodes[from]) returns batch
+        and is_first_met_in(batch, edges[from], node, number)
         and are_below(roots, number)
         and every earlier in 0..from { are_below(edges[earlier], number) }
     }
@@ -108,7 +109,7 @@ pub fn number_graph<Node: Copy + Owned, K: Key + Owned, E>(
   roots = number_all(listed, key_of, edit nodes, edit numbers)
   while edges.size < nodes.size {
     invariant every from, row in edges {
-      are_numbers_of(row, successors(nodes[from]), numbers, key_of)
+      successors(nodes[from]) returns batch and are_numbers_of(row, batch, numbers, key_of)
     }
 
     invariant are_led_to(edges, roots, nodes.size)
