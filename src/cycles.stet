@@ -63,8 +63,12 @@ internal fn shortest_through(
   seen[start] = true
   while at < visits.size {
     decreases unseen_count(seen) + visits.size - at
-    invariant seen_are_visited(component_of, id, seen, visits)
+
+    // The nearest nodes are visited first, so the first way back that's found is a shortest one.
     invariant is_breadth_first(edges, visits, at)
+
+    // A node is marked as soon as it's queued, so none is queued twice.
+    invariant seen_are_visited(component_of, id, seen, visits)
     invariant every done in 0..at {
       is_expanded(edges, component_of, seen, visits[done].node)
         and not has_edge(edges, visits[done].node, start)

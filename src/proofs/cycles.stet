@@ -157,7 +157,6 @@ proof fn cannot_outrun(
 
   if steps == 0 { return }
   cannot_outrun(edges, component_of, seen, visits, at, walk, steps - 1)
-  prove has_edge(edges, path[steps - 1], path[steps])
   prove every from in 0..at {
     every to in 0..visits.size {
       if has_edge(edges, visits[from].node, visits[to].node) and depth(visits, from) < steps {
@@ -165,10 +164,7 @@ proof fn cannot_outrun(
       }
     }
   } by {
-    if to > 0 {
-      prove visits[to].parent <= from
-      depths_rise(edges, visits, at, visits[to].parent, from)
-    }
+    if to > 0 { depths_rise(edges, visits, at, visits[to].parent, from) }
 
     if to >= at { depths_rise(edges, visits, at, at, to) }
   }
