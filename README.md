@@ -63,7 +63,7 @@ Nodes are looked up in a hash map, and the rest of the work is linear. Nothing r
 - Once the nodes have been numbered, finding the components, links and loops always ends.
 
 ## Where the proofs stop
-- They're about functions that have no effects, though `successors` may fail. One that reads files runs the same code, but isn't covered.
+- They take the functions that you pass to have no effects, though `successors` may fail. One that reads files runs the same code, but isn't covered.
 - Generic code is proved for the types and closures that it's given. So proved.stet gives it any table of edges between Texts, any table of edges and keys for Ints, and any table that fails on a node that it lacks. `never panics` is claimed of those three calls.
 - What's said of the result is about the calls that return one. Running out of memory isn't ruled out.
 - The claims on the result are on `find` and `find_by` in scc.stet. They're written in terms of `stands_for` in src/numbering.stet, and `is_right_for` in src/condensation.stet.
