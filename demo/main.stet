@@ -4,7 +4,13 @@ import scc
 
 fn main() {
   explain_circular_imports()
-  order_recalculation()
+  order_recalculation([
+    Cell { name: "total", reads: ["price", "tax"] },
+    Cell { name: "tax", reads: ["price"] },
+    Cell { name: "price" },
+    Cell { name: "bonus", reads: ["profit"] },
+    Cell { name: "profit", reads: ["total", "bonus"] },
+  ])
 }
 
 fn imports_of(file: Text) -> List<Text> {
@@ -29,15 +35,7 @@ fn explain_circular_imports() {
 
 data Cell { name: Text, reads: List<Text> = [] }
 
-fn order_recalculation() {
-  cells = [
-    Cell { name: "total", reads: ["price", "tax"] },
-    Cell { name: "tax", reads: ["price"] },
-    Cell { name: "price" },
-    Cell { name: "bonus", reads: ["profit"] },
-    Cell { name: "profit", reads: ["total", "bonus"] },
-  ]
-
+fn order_recalculation(cells: [Cell]) {
   sheet = Map.of(cells, cell => (cell.name, cell))
   graph = scc.find_by(cells, cell => cell.name, cell => cell.reads.map(name => sheet[name]))
 

@@ -1,3 +1,4 @@
+import sim
 import system { FakeLog, FakeStdout }
 
 test "the demo explains the circular import, and calculates each cell after those that it reads" {
@@ -10,4 +11,24 @@ test "the demo explains the circular import, and calculates each cell after thos
     "calculate: total",
     "solve together: bonus, profit",
   ]
+}
+
+test "a total that every row reads isn't paid for again in each row" {
+  // The sheet is 16 times as large, and a list that doubles may have twice the room that it needs.
+  expect bytes_to_order(shares_of_total(1600)) <= 2 * 16 * bytes_to_order(shares_of_total(100))
+}
+
+// A column of amounts, their total, and each amount's share of that total.
+fn shares_of_total(rows: Size) -> List<Cell> {
+  var cells: List<Cell> = [Cell { name: "total", reads: List.filled_by(rows, row => "A{row}") }]
+  for row in 0..rows {
+    cells.push(Cell { name: "A{row}" })
+    cells.push(Cell { name: "B{row}", reads: ["A{row}", "total"] })
+  }
+
+  cells
+}
+
+fn bytes_to_order(cells: [Cell]) -> Int {
+  with Console = FakeStdout.new() { sim.bytes_allocated(() => order_recalculation(cells)) }
 }
