@@ -1,5 +1,6 @@
 import sim
 import system { FakeLog, FakeStdout }
+import /test/shapes { Sample, Shape }
 
 test "the demo explains the circular import, and calculates each cell after those that it reads" {
   var stdout = FakeStdout.new()
@@ -18,6 +19,13 @@ test "a total that every row reads isn't paid for again in each row" {
   expect bytes_to_order(shares_of_total(1600)) <= 2 * 16 * bytes_to_order(shares_of_total(100))
 }
 
+test "the memory that's asked for grows in step with a sheet of any shape" {
+  shape = each(Shape.all)
+  small = bytes_to_order(sheet_of(shape, 30 * 30))
+  large = bytes_to_order(sheet_of(shape, 120 * 120))
+  expect large <= 2 * 16 * small
+}
+
 // A column of amounts, their total, and each amount's share of that total.
 fn shares_of_total(rows: Size) -> List<Cell> {
   var cells: List<Cell> = [Cell { name: "total", reads: List.filled_by(rows, row => "A{row}") }]
@@ -27,6 +35,13 @@ fn shares_of_total(rows: Size) -> List<Cell> {
   }
 
   cells
+}
+
+fn sheet_of(shape: Shape, size: Size) -> List<Cell> {
+  sample = Sample { shape, listing: :every_node, size }
+  List.filled_by(sample.node_count(), node => {
+    Cell { name: "A{node}", reads: sample.successors(node).map(target => "A{target}") }
+  })
 }
 
 fn bytes_to_order(cells: [Cell]) -> Int {

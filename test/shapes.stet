@@ -38,7 +38,7 @@ pub fn Sample.check(self) {
   if found != @expected() { panic("{self} has {found}, and should have {@expected()}") }
 }
 
-fn Sample.node_count(self) -> Int {
+pub fn Sample.node_count(self) -> Int {
   match @shape {
     :dense_ring => @size / layer_width
     :dense_order => @size.isqrt()
@@ -53,7 +53,7 @@ fn Sample.listed(self) -> List<Int> {
   }
 }
 
-fn Sample.successors(self, node: Int) -> List<Int> {
+pub fn Sample.successors(self, node: Int) -> List<Int> {
   last = @size - 1
   match @shape {
     :chain => if node < last { [node + 1] } else { [] }
