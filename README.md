@@ -41,7 +41,7 @@ A component comes before those that it points to. If your edges mean "depends on
 | | |
 |-|-|
 | `scc.find(nodes, successors)` | Finds the components, comparing nodes with `==`. |
-| `scc.find_by(nodes, key_of, successors)` | The same, comparing them by a key, such as `cell => cell.name`. Nodes with equal keys are one node, and the first that's met stands for them all. |
+| `scc.find_by(nodes, key_of, successors)` | The same, comparing them by a key, such as `name => name.lower_ascii()`. Nodes with equal keys are one node, and the first that's met stands for them all. |
 | `graph.components` | The components, in topological order. A component's id is its position here. |
 | `graph.component_of(key)` | The id of a node's component, or none if there's no such node. |
 | `component.members` | Its nodes. |
@@ -51,6 +51,8 @@ A component comes before those that it points to. If your edges mean "depends on
 A successor that you didn't list is a node too, so it's enough to list the entry points, as long as they lead to finitely many nodes. `successors` is called once for each node. It may read files or fail, and its failure is passed on to you.
 
 Nodes are looked up in a hash map, and the rest of the work is linear. Nothing recurses, so a long chain can't overflow the stack. A chain of a million Ints takes about half a second.
+
+Use nodes that are cheap to copy, such as ids or names, since `successors` returns one for each edge. A record that holds its own list of edges is copied, list and all, for every edge to it, which can turn a tenth of a second into minutes. If you want such records as nodes, wrap them with `Frozen.of`, and give `find_by` a small key.
 
 ## What's proved
 - Every listed node, and every successor, is in exactly one component, and `component_of` says which. No component is empty.
@@ -69,7 +71,7 @@ Nodes are looked up in a hash map, and the rest of the work is linear. Nothing r
 - The claims on the result are on `find` and `find_by` in scc.stet. They're written in terms of `stands_for` in src/numbering.stet, and `is_right_for` in src/condensation.stet.
 
 ## What's only tested
-- That the work is linear. test/shapes.stet has twelve shapes, such as chains, hubs, many triangles and dense graphs, each with every node listed and with just an entry point. test/large_graphs.stet fails if one with a million nodes or edges takes 25 times as long as small ones of the same total size, and test/shapes.tests fails if the memory that's asked for grows faster than the graph. A cheap step that's slow only on some other shape could pass both.
+- That the work is linear. test/shapes.stet has twelve shapes, such as chains, hubs, many triangles and dense graphs, each with every node listed and with just an entry point. test/large_graphs.stet fails if one with a million nodes or edges takes 25 times as long as small ones of the same total size, and test/shapes.tests fails if the memory that's asked for grows faster than the graph. demo/main.tests asks the same of the demo's spreadsheet. A cheap step that's slow only on some other shape could pass both.
 - That numbering your nodes ends, if they lead to finitely many.
 - That `successors` is called once for each node, and that the search stops at its first failure.
 - The order of a component's links, and that nodes which are already in topological order keep it.

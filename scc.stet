@@ -48,6 +48,9 @@ pub fn find<Node: Key + Copy + Owned, E>(
 //
 // Nodes with equal keys are one node, and the first that's met stands for them all. `successors` is
 // called once for each node. If it fails, the search stops and passes that failure on.
+//
+// `successors` returns a node for each edge, so use nodes that are cheap to copy, such as ids or
+// names. One that holds its own list of edges can make the search quadratic.
 pub fn find_by<Node: Copy + Owned, K: Key + Owned, E>(
   nodes: [Node],
   key_of: fn(Node) -> K,

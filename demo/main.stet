@@ -37,11 +37,13 @@ data Cell { name: Text, reads: List<Text> = [] }
 
 fn order_recalculation(cells: [Cell]) {
   sheet = Map.of(cells, cell => (cell.name, cell))
-  graph = scc.find_by(cells, cell => cell.name, cell => cell.reads.map(name => sheet[name]))
+
+  // The nodes are names. A whole cell would be copied, with all that it reads, for each edge to it.
+  graph = scc.find(sheet.keys(), name => sheet[name].reads)
 
   // A cell comes before those that it reads, so the work goes from the last to the first.
   for component in reverse graph.components {
-    names = component.members.map(cell => cell.name).join(", ")
+    names = component.members.join(", ")
     action = if component.cycle is none { "calculate" } else { "solve together" }
     Console.print("{action}: {names}")
   }
