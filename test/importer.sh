@@ -1,0 +1,26 @@
+#!/bin/sh
+# Adds the package to a new program, whose own proofs rely on it. That program proves what it needs
+# of the package again, without proofs/found/, so this can fail even though `stet prove` passes here.
+set -eu
+
+package=$PWD
+scratch=$(mktemp -d)
+trap 'rm -rf "$scratch"' EXIT
+
+stet new "$scratch/importer" tool empty
+cd "$scratch/importer"
+stet add "$package" graphs/scc
+
+# This is refused if any guard that `find` reaches isn't ruled out.
+cat > src/main.stet <<'END'
+must not panic
+
+import graphs/scc
+
+fn component_of_app(imports: Map<Text, List<Text>>) -> Size? {
+  scc.find(["app"], file => imports.get(file) else []).component_of("app")
+}
+
+fn main() { _ = component_of_app(Map()) }
+END
+stet prove
