@@ -11,6 +11,21 @@ stet new "$scratch/importer" tool empty
 cd "$scratch/importer"
 stet add "$package" graphs/scc
 
+# This is refused if one of the package's proofs can't be found again.
+cat > src/main.stet <<'END'
+import graphs/scc
+
+fn component_of_app(imports: Map<Text, List<Text>>) -> Size? {
+  claim result is not none
+  claim never panics
+
+  scc.find(["app"], file => imports.get(file) else []).component_of("app")
+}
+
+fn main() { _ = component_of_app(Map()) }
+END
+stet prove
+
 # This is refused if any guard that `find` reaches isn't ruled out.
 cat > src/main.stet <<'END'
 must not panic
