@@ -99,8 +99,8 @@ proof fn is_alone(edges: [List<Size>], component_of: [Size], start: Size, seen: 
 }
 
 // A later visit is never nearer to the start than an earlier one.
-proof fn depths_rise(edges: [List<Size>], visits: [Visit], at: Int, early: Size, late: Size) {
-  require is_tree(edges, visits), parents_rise(visits, at), early <= late < visits.size
+proof fn depths_rise(edges: [List<Size>], visits: [Visit], at: Int, early: Int, late: Int) {
+  require is_tree(edges, visits), parents_rise(visits, at), 0 <= early <= late < visits.size
   claim depth(visits, early) <= depth(visits, late)
   decreases late
 
