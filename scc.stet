@@ -72,7 +72,13 @@ pub fn find_by<Node: Copy + Owned, K: Key + Owned, E>(
 
 // Replaces the numbers of a component's nodes with the nodes themselves.
 fn with_nodes<Node: Copy + Owned>(component: Component<Size>, nodes: [Node]) -> Component<Node> {
+  proved require every number in component.members { number < nodes.size }
+  proved require if component.cycle is some(cycle) {
+    every number in cycle { number < nodes.size }
+  }
+
   claim has_nodes_of(result, component, nodes)
+  claim never panics  // An importer that says `must not panic` needs this.
 
   Component {
     members: component.members.map(number => nodes[number]),
