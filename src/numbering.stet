@@ -112,6 +112,7 @@ pub fn number_graph<Node: Copy + Owned, K: Key + Owned, E>(
       successors(nodes[from]) returns batch and are_numbers_of(row, batch, numbers, key_of)
     }
 
+    // A node only gets a number by being listed, or by an edge from one that has a number.
     invariant are_led_to(edges, roots, nodes.size)
     invariant are_in_order_met(nodes, roots, edges, listed, successors)
 
