@@ -2,7 +2,9 @@
 
 ## Open questions
 - **What is "a way to compare" nodes?** It's taken to be a function that gives each node a key, such as its id or its name in lower case. Nodes with equal keys are one node. A key can be hashed, where a bare test for equality would make the lookups quadratic.
-- **What if a successor isn't among the nodes that were listed?** It's a node too, and its own successors are followed, so a build tool can list just its entry points. The graph that can be reached has to be finite.
+- **What if nodes with equal keys have different successors?** Only the first one's are followed, with no warning. So if a module is listed twice, and only its second entry closes a loop, no loop is shown. The alternatives are to follow the edges of them all, which calls `successors` more than once for a key, or to refuse a key that's listed twice.
+- **Should `successors` return keys, and not nodes?** It returns nodes, so that they needn't all be listed. That makes a copy of a node for each edge to it, which is quadratic if nodes hold their own lists of edges. README.md says how to avoid that. Returning keys would rule it out, but every node would have to be listed.
+- **What if a successor isn't among the nodes that were listed?** It's a node too, and its own successors are followed, so a build tool can list just its entry points. The graph that can be reached has to be finite. There's no limit, so an endless one uses up memory unless `successors` fails.
 - **Which way does the topological order run?** A component comes before those that it points to.
 
 ## Rules that must always hold

@@ -41,7 +41,7 @@ A component comes before those that it points to. If your edges mean "depends on
 | | |
 |-|-|
 | `scc.find(nodes, successors)` | Finds the components, comparing nodes with `==`. |
-| `scc.find_by(nodes, key_of, successors)` | The same, comparing them by a key, such as `name => name.lower_ascii()`. Nodes with equal keys are one node, and the first that's met stands for them all. |
+| `scc.find_by(nodes, key_of, successors)` | The same, comparing them by a key, such as `name => name.lower_ascii()`. Nodes with equal keys are one node, and the first that's met stands for them all: only its successors are followed. |
 | `graph.components` | The components, in topological order. A component's id is its position here. |
 | `graph.component_of(key)` | The id of a node's component, or none if there's no such node. |
 | `component.members` | Its nodes. |
@@ -67,6 +67,7 @@ Use nodes that are cheap to copy, such as ids or names, since `successors` retur
 ## Where the proofs stop
 - They take the functions that you pass to have no effects, though `successors` may fail. One that reads files runs the same code, but isn't covered.
 - Generic code is proved for the types and closures that it's given. So proved.stet gives it any table of edges between Texts, any table of edges and keys for Ints, and any table that fails on a node that it lacks. `never panics` is claimed of those three calls.
+- Those calls have Ints and Texts as keys. A key of a recursive type can overflow the stack when it's compared, if it's nested millions of levels deep.
 - What's said of the result is about the calls that return one. Running out of memory isn't ruled out.
 - The claims on the result are on `find` and `find_by` in scc.stet. They're written in terms of `stands_for` in src/numbering.stet, and `is_right_for` in src/condensation.stet.
 
@@ -75,5 +76,6 @@ Use nodes that are cheap to copy, such as ids or names, since `successors` retur
 - That numbering your nodes ends, if they lead to finitely many.
 - That `successors` is called once for each node, and that the search stops at its first failure.
 - The order of a component's links, and that nodes which are already in topological order keep it.
+- That a program of yours can rely on these proofs. test/importer.sh tries one that has claims about a call of `find`, and one that says `must not panic`.
 
 The tests also compare the answers with a slow model, on every graph of up to four nodes and on generated ones, and with Stet's `graph` library on larger ones.
