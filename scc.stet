@@ -8,6 +8,7 @@
 pub module
 
 import ./src/condensation { Condensation }
+import ./src/holdups
 import ./src/numbering { NumberedGraph }
 
 pub type Component<Node> = condensation.Component<Node>
@@ -18,6 +19,7 @@ pub type ComponentGraph<Node: Owned, K: Key + Owned> {
   pub readonly components: List<Component<Node>>,
   numbers: Map<K, Size>,
   component_by_number: List<Size>,
+  lowest_cyclic: List<Size?>,
 
   // The steps that led here, for `is_right_for` to name. They aren't stored.
   numbered: ProofOnly<NumberedGraph<Node, K>>,
@@ -31,6 +33,14 @@ pub fn ComponentGraph.component_of(self, key: K) -> Size? {
   claim never panics
 
   @component_by_number[try @numbers.get(key)]
+}
+
+// Says which loop holds a component up: the lowest id among the cyclic components that it leads to,
+// counting itself, or none if it leads to no loop. This takes constant time.
+pub fn ComponentGraph.held_up_by(self, id: Size) -> Size? {
+  require id < @components.size
+
+  @lowest_cyclic[id]
 }
 
 // Finds the components of a graph whose nodes are compared with `==`. See `find_by`.
@@ -65,6 +75,7 @@ pub fn find_by<Node: Copy + Owned, K: Key + Owned, E>(
     components: condensed.components.map(component => with_nodes(component, graph.nodes)),
     numbers: graph.numbers,
     component_by_number: condensed.component_of,
+    lowest_cyclic: holdups.lowest_cyclic(condensed.components),
     numbered: proof_only(graph),
     condensed: proof_only(condensed),
   }

@@ -94,3 +94,23 @@ test "larger graphs have the components that the graph library finds" (seed: u64
   found = find(nodes, node => edges[node]).components.map(component => component.members)
   expect found.sorted() == expected.sorted()
 }
+
+test "every small graph's components are held up as the model says" {
+  set_time_limit(120s)
+  model.each_small_graph(check_holdups)
+}
+
+test "a sparse graph's components are held up as the model says" (seed: u64) {
+  var rng = random.new(seed)
+  check_holdups(model.mostly_acyclic(edit rng))
+}
+
+fn check_holdups(edges: [List<Size>]) {
+  nodes = List.filled_by(edges.size, node => Size(node))
+  graph = find(nodes, node => edges[node])
+  on_loops = nodes.filter(node => edges[node].any(next => model.leads_to(edges, next, node)))
+  for id, component in graph.components {
+    reached = on_loops.filter(node => model.leads_to(edges, component.members[0], node))
+    expect graph.held_up_by(id) == reached.filter_map(node => graph.component_of(node)).min()
+  }
+}

@@ -1,5 +1,6 @@
 // Small graphs for the tests, and slow, plain answers about them that share no code with the
 // package.
+import random { Rng }
 
 type NodeCount = Int where 1 <= it <= 12
 
@@ -26,6 +27,19 @@ pub fn each_small_graph(visit: fn([List<Size>])) {
   }
 }
 
+// A graph with long paths and a few small loops, where a Sketch tends to be one large component.
+pub fn mostly_acyclic(edit rng: Rng) -> List<List<Size>> {
+  var order = List.filled_by(16, node => Size(node)), edges = List.filled(16, List<Size>())
+  rng.shuffle(edit order)
+  for _ in 0..rng.below(40) {
+    from = rng.below(16)
+    to = if rng.below(8) == 0 { from - rng.below(3) } else { from + 1 + rng.below(6) }
+    if order.get(to) is some(target) { edges[order[from]].push(target) }
+  }
+
+  edges
+}
+
 // The fewest edges that lead from one node to another, or none if there's no way.
 pub fn distance(edges: [List<Size>], from: Size, to: Size) -> Int? {
   var ends: List<Size> = [from]
@@ -35,6 +49,10 @@ pub fn distance(edges: [List<Size>], from: Size, to: Size) -> Int? {
   }
 
   none
+}
+
+pub fn leads_to(edges: [List<Size>], from: Size, to: Size) -> Bool {
+  distance(edges, from, to) is not none
 }
 
 pub fn reach_each_other(edges: [List<Size>], a: Size, b: Size) -> Bool {
