@@ -114,3 +114,42 @@ fn check_holdups(edges: [List<Size>]) {
     expect graph.held_up_by(id) == reached.filter_map(node => graph.component_of(node)).min()
   }
 }
+
+test "every small graph is planned as the model says" {
+  set_time_limit(120s)
+  model.each_small_graph(edges => check_plans(edges, [2, 4, 0, 2, 3]))
+}
+
+test "a sparse graph is planned as the model says" (seed: u64) {
+  var rng = random.new(seed)
+  edges = model.mostly_acyclic(edit rng)
+  check_plans(edges, List.filled_by(rng.below(7), _ => Size(rng.below(edges.size + 3))))
+}
+
+// Some of the keys may be beyond the graph.
+fn check_plans(edges: [List<Size>], keys: [Size]) {
+  graph = find(List.filled_by(edges.size, node => Size(node)), node => edges[node])
+  check_plan(graph, keys, graph.needed_by(keys), (key, node) => model.leads_to(edges, key, node))
+}
+
+fn check_plan(
+  graph: ComponentGraph<Size, Size>,
+  keys: [Size],
+  plan: Plan<Size>,
+  brings: fn(Size, Size) -> Bool,
+) {
+  known = keys.filter(key => graph.component_of(key) is not none)
+  var causes = Map<Size, Size>(), unknown = List<Size>()
+  for id, component in graph.components {
+    if known.first_where(key => brings(key, component.members[0])) is some(key) { causes[id] = key }
+  }
+
+  for key in keys {
+    if not known.has(key) { unknown.push_unique(key) }
+  }
+
+  links = graph.components.map(component => component.successors)
+  expect plan.stages.map(stage => stage.map(step => step.id)) == model.stages(links, causes.keys())
+  expect plan.stages.all(stage => stage.all(step => step.cause.value == causes[step.id]))
+  expect plan.unknown_keys == unknown
+}

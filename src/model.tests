@@ -74,3 +74,16 @@ pub fn breadth_first(edges: [List<Size>], listed: [Size], keys: [Int]) -> List<S
 
   met
 }
+
+// Puts the planned nodes of an acyclic graph in stages. Each round takes all those that point to
+// nothing that's still waiting.
+pub fn stages(edges: [List<Size>], planned: [Size]) -> List<List<Size>> {
+  var waiting = planned.sorted(), rounds = List<List<Size>>()
+  while not waiting.is_empty() {
+    ready = waiting.filter(node => not edges[node].any(target => waiting.has(target)))
+    waiting.retain(node => not ready.has(node))
+    rounds.push(ready)
+  }
+
+  rounds
+}

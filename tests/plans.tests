@@ -1,5 +1,5 @@
 // What a user can ask of a result, once it has been found.
-import scc { ComponentGraph }
+import scc { ComponentGraph, Plan }
 
 // Its components, from id 0, are report, profit with bonus, total, tax, fee, price, rate and note.
 fn sheet() -> ComponentGraph<Text, Text> {
@@ -34,6 +34,15 @@ fn holdups(graph: ComponentGraph<Text, Text>) -> List<Size?> {
   List.filled_by(graph.components.size, id => graph.held_up_by(id))
 }
 
+// A slash ends a stage, and causes are in brackets.
+fn shown(graph: ComponentGraph<Text, Text>, plan: Plan<Text>) -> Text {
+  stages = plan.stages.map(stage => {
+    stage.map(step => "{graph.components[step.id].members.join(" with ")} ({step.cause})")
+  })
+
+  stages.map(steps => steps.join(", ")).join(" / ")
+}
+
 test "a loop holds up itself and what leads to it, and nothing that it leads to" {
   graph = sheet()
   expect graph.components.map(component => component.members.join(" with "))
@@ -45,4 +54,25 @@ test "of several loops, the one with the lowest id holds a component up" {
   graph = letters()
   expect graph.components.map(component => component.members) == [["A"], ["B"], ["C"], ["D"]]
   expect holdups(graph) == [1, 1, 2, none]
+}
+
+test "what's needed comes in stages, each part with the first key that needs it" {
+  graph = sheet()
+  plan = graph.needed_by(["fee", "total"])
+  expect shown(graph, plan) == "price (total), rate (fee) / tax (total), fee (fee) / total (total)"
+  expect plan.unknown_keys.is_empty()
+}
+
+test "a key that an earlier one needs isn't its own cause" {
+  graph = sheet()
+  expect shown(graph, graph.needed_by(["fee", "rate"])) == "rate (fee) / fee (fee)"
+  expect shown(graph, graph.needed_by(["rate", "fee"])) == "rate (rate) / fee (fee)"
+}
+
+test "repeated keys change nothing, and unknown ones are reported once, in order" {
+  graph = sheet()
+  plan = graph.needed_by(["wraith", "fee", "ghost", "fee", "wraith", "tax"])
+  expect plan == graph.needed_by(["wraith", "fee", "ghost", "tax"])
+  expect plan.unknown_keys == ["wraith", "ghost"]
+  expect plan.stages == graph.needed_by(["fee", "tax"]).stages
 }

@@ -1,0 +1,50 @@
+// Plans work in stages, for components that are known only by their ids.
+//
+// A plan never looks at a link that has an end outside it, or makes a list as long as the graph. So
+// its cost doesn't depend on what it leaves out.
+import ./causes
+import ./condensation { Component }
+
+// For each component, the ones that it depends on, which all have higher ids.
+pub type Links { dependencies: List<List<Size>> }
+
+// `causes` has, for each planned id, the position of the first start that brought it in.
+pub data Schedule { stages: List<List<Size>>, causes: Map<Size, Size> }
+
+pub fn Links.of(take components: List<Component<Size>>) -> Links {
+  var dependencies = List<List<Size>>()
+  dependencies.reserve(components.size)
+  for component in take components { dependencies.push(component.successors) }
+
+  Links { dependencies }
+}
+
+pub fn Links.needed_by(self, starts: [Size?]) -> Schedule {
+  found = causes.search(@dependencies, starts)
+  ids = found.keys().sorted()
+  Schedule { stages: group_by_stage(ids, stages_of_needed(@dependencies, ids)), causes: found }
+}
+
+// Finds each id's stage. The ids are in rising order, and include all their own dependencies.
+fn stages_of_needed(dependencies: [List<Size>], ids: [Size]) -> Map<Size, Size> {
+  var stage_of = Map<Size, Size>()
+  for id in reverse ids {
+    var stage: Size = 0
+    for dependency in dependencies[id] { stage = max(stage, stage_of[dependency] + 1) }
+    stage_of[id] = stage
+  }
+
+  stage_of
+}
+
+// Lists the ids in each stage, keeping their order.
+fn group_by_stage(ids: [Size], stage_of: Map<Size, Size>) -> List<List<Size>> {
+  var stages = List<List<Size>>()
+  for id in ids {
+    stage = stage_of[id]
+    if stage >= stages.size { stages.grow_to(stage + 1, []) }
+    stages[stage].push(id)
+  }
+
+  stages
+}
