@@ -65,6 +65,13 @@ pub fn ComponentGraph.held_up_by(self, id: Size) -> Size? {
   @lowest_cyclic[id]
 }
 
+// Plans the components of these keys, and every component that leads to one of them. Its cost
+// doesn't depend on the rest of the graph.
+pub fn ComponentGraph.affected_by<Node: Owned, K: Key + Copy + Owned>(self, keys: [K]) -> Plan<K> {
+  starts = keys.map(key => @component_of(key))
+  with_keys(@links.affected_by(starts), keys, starts)
+}
+
 // Plans the components of these keys, and every component that they lead to. Its cost doesn't
 // depend on the rest of the graph.
 pub fn ComponentGraph.needed_by<Node: Owned, K: Key + Copy + Owned>(self, keys: [K]) -> Plan<K> {

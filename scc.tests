@@ -130,6 +130,7 @@ test "a sparse graph is planned as the model says" (seed: u64) {
 fn check_plans(edges: [List<Size>], keys: [Size]) {
   graph = find(List.filled_by(edges.size, node => Size(node)), node => edges[node])
   check_plan(graph, keys, graph.needed_by(keys), (key, node) => model.leads_to(edges, key, node))
+  check_plan(graph, keys, graph.affected_by(keys), (key, node) => model.leads_to(edges, node, key))
 }
 
 fn check_plan(

@@ -5,8 +5,9 @@
 import ./causes
 import ./condensation { Component }
 
-// For each component, the ones that it depends on, which all have higher ids.
-pub type Links { dependencies: List<List<Size>> }
+// For each component, the ones that it depends on, which all have higher ids, and the ones that
+// depend on it.
+pub type Links { dependencies: List<List<Size>>, dependents: List<List<Size>> }
 
 // `causes` has, for each planned id, the position of the first start that brought it in.
 pub data Schedule { stages: List<List<Size>>, causes: Map<Size, Size> }
@@ -16,13 +17,43 @@ pub fn Links.of(take components: List<Component<Size>>) -> Links {
   dependencies.reserve(components.size)
   for component in take components { dependencies.push(component.successors) }
 
-  Links { dependencies }
+  Links { dependents: turned_around(dependencies), dependencies }
+}
+
+fn turned_around(edges: [List<Size>]) -> List<List<Size>> {
+  var sources = List.filled(edges.size, List<Size>())
+  for node, targets in edges {
+    for target in targets { sources[target].push(node) }
+  }
+
+  sources
+}
+
+pub fn Links.affected_by(self, starts: [Size?]) -> Schedule {
+  found = causes.search(@dependents, starts)
+  ids = found.keys().sorted()
+  Schedule { stages: group_by_stage(ids, stages_of_affected(@dependents, ids)), causes: found }
 }
 
 pub fn Links.needed_by(self, starts: [Size?]) -> Schedule {
   found = causes.search(@dependencies, starts)
   ids = found.keys().sorted()
   Schedule { stages: group_by_stage(ids, stages_of_needed(@dependencies, ids)), causes: found }
+}
+
+// Finds each id's stage. The ids are in rising order, and include all their own dependents.
+//
+// Each one delays its dependents, and never reads its own dependencies. A total may have a million
+// of those, with just one in the plan.
+fn stages_of_affected(dependents: [List<Size>], ids: [Size]) -> Map<Size, Size> {
+  var stage_of = Map<Size, Size>()
+  for id in ids { stage_of[id] = 0 }
+  for id in reverse ids {
+    next = stage_of[id] + 1
+    for dependent in dependents[id] { stage_of[dependent] = max(stage_of[dependent], next) }
+  }
+
+  stage_of
 }
 
 // Finds each id's stage. The ids are in rising order, and include all their own dependencies.

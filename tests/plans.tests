@@ -76,3 +76,76 @@ test "repeated keys change nothing, and unknown ones are reported once, in order
   expect plan.unknown_keys == ["wraith", "ghost"]
   expect plan.stages == graph.needed_by(["fee", "tax"]).stages
 }
+
+const affected_by_price: Text =
+  "price (price) / tax (price) / total (price) / profit with bonus (price) / report (price)"
+
+test "a cell that reads the edited one directly still waits for the others that it reads" {
+  graph = sheet()
+  expect shown(graph, graph.affected_by(["price"])) == affected_by_price
+}
+
+test "an affected component's cause is the first key that it leads to" {
+  graph = sheet()
+  expect shown(graph, graph.affected_by(["fee", "rate"]))
+    == "rate (rate) / tax (rate), fee (fee) / total (rate) / profit with bonus (rate) / report (fee)"
+}
+
+test "a loop is planned once, whichever of its members are given, among unknown keys" {
+  graph = sheet()
+  plan = graph.affected_by(["bonus", "ghost", "tax", "ghost", "profit"])
+  expect shown(graph, plan)
+    == "tax (tax) / total (tax) / profit with bonus (bonus) / report (bonus)"
+  expect plan.unknown_keys == ["ghost"]
+}
+
+test "a loop outside the plan delays no stage, but still holds a component up" {
+  graph = sheet()
+  expect shown(graph, graph.affected_by(["fee"])) == "fee (fee) / report (fee)"
+  expect graph.held_up_by(0) == 1
+}
+
+test "no keys, or only unknown ones, give no stages, and no plan changes a later one" {
+  graph = sheet()
+  first = graph.affected_by(["price"])
+  for plan in [graph.affected_by([]), graph.needed_by([])] {
+    expect plan.stages.is_empty() and plan.unknown_keys.is_empty()
+  }
+
+  for plan in [graph.affected_by(["ghost"]), graph.needed_by(["ghost"])] {
+    expect plan.stages.is_empty() and plan.unknown_keys == ["ghost"]
+  }
+
+  _ = graph.affected_by(["fee", "rate"])
+  _ = graph.affected_by(["bonus", "ghost", "tax", "ghost", "profit"])
+  _ = graph.affected_by(["fee"])
+  _ = graph.needed_by(["fee", "total"])
+  expect graph.affected_by(["price"]) == first and shown(graph, first) == affected_by_price
+}
+
+test "a plan is asked for by keys, and not by nodes" {
+  graph = letters()
+  expect shown(graph, graph.affected_by(["c"])) == "C (c) / B (c) / A (c)"
+  plan = graph.affected_by(["C"])
+  expect plan.stages.is_empty() and plan.unknown_keys == ["C"]
+}
+
+test "asking never calls the user's functions again" {
+  var keys_made = 0, nodes_followed = 0
+  graph = scc.find_by(
+    [0],
+    node => {
+      keys_made += 1
+      node
+    },
+    node => {
+      nodes_followed += 1
+      [min(node + 1, 2)]
+    },
+  )
+
+  before = (keys_made, nodes_followed)
+  expect graph.affected_by([2, 7]).stages.size == 3 and graph.needed_by([0, 7]).stages.size == 3
+  expect graph.held_up_by(0) == 2
+  expect (keys_made, nodes_followed) == before
+}
