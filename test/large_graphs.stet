@@ -1,50 +1,12 @@
 // Runs each shape with a million nodes or edges. That would overflow the stack if anything
 // recursed.
-//
-// To see that the work is linear on a machine of any speed, it first times many small graphs of the
-// same shape, which add up to the same size. The large one may take a fixed multiple of that.
-import tasks
-import unix
-import ./shapes { Listing, Sample, Shape }
-
-const small_size = 60 * 60
-const large_size = 1020 * 1020
-
-// The large graph takes up to 5 times as long, since it doesn't fit in the processor's caches. Even
-// a quadratic step as cheap as clearing a list of Bools for each triangle makes that 90.
-const allowed_slowdown = 25
+import ./shapes { Listing, Shape }
+import ./timing
 
 fn main() {
   for shape in Shape.all {
-    for listing in Listing.all { check_growth(shape, listing) }
-  }
-}
-
-fn check_growth(shape: Shape, listing: Listing) {
-  small = Sample { shape, listing, size: small_size }
-  large = Sample { shape, listing, size: large_size }
-  in_pieces = cpu_time(() => {
-    for _ in 0..large_size / small_size { small.check() }
-  })
-
-  // The limit stops a quadratic run, which could otherwise go on for hours.
-  limit = in_pieces * allowed_slowdown
-  whole = cpu_time(() => {
-    tasks.isolated(
-      limits: tasks.Limits { cpu: :total(limit) },
-      () => large.check(),
-    ) catch tasks.StopReport(report) {
-      Console.print("{shape}, {listing}: stopped, with a limit of {limit}: {report}")
-      panic("a large graph was too slow, or its check panicked")
+    for listing in Listing.all {
+      timing.check_growth(shape, listing, sample => sample.check())
     }
-  })
-
-  Console.print("{shape}, {listing}: {whole.ms()} ms, or {in_pieces.ms()} ms in small pieces")
-}
-
-// Unlike the time on a clock, this leaves out the other programs on a busy machine.
-fn cpu_time(work: fn()) -> Duration {
-  start = unix.Process.read_clock(:thread)
-  work()
-  Duration.from_ms((unix.Process.read_clock(:thread) - start) / 1_000_000)
+  }
 }

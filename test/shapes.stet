@@ -38,6 +38,28 @@ pub fn Sample.check(self) {
   if found != @expected() { panic("{self} has {found}, and should have {@expected()}") }
 }
 
+// Plans the whole graph in both ways, with every node as a key, and asks what holds each component
+// up. Panics unless the totals are right.
+pub fn Sample.check_plans(self) {
+  graph = scc.find(@listed(), node => @successors(node))
+  keys = span(0, @node_count())
+  expected = @expected()
+  stage_count = if @shape is :hub { 2 } else { expected.components }
+  for plan in [graph.affected_by(keys), graph.needed_by(keys)] {
+    steps = plan.stages.sum(stage => stage.size)
+    if steps != expected.components or plan.stages.size != stage_count {
+      panic("{self} has a plan of {steps} steps in {plan.stages.size} stages")
+    }
+  }
+
+  // In these shapes, either every component is cyclic or none is.
+  for id in 0..graph.components.size {
+    if graph.held_up_by(id) != (if expected.nodes_on_loops > 0 { id } else { none }) {
+      panic("in {self}, component {id} is held up by the wrong loop")
+    }
+  }
+}
+
 pub fn Sample.node_count(self) -> Int {
   match @shape {
     :dense_ring => @size / layer_width

@@ -10,3 +10,39 @@ test "the memory that's asked for grows in step with the graph" {
   // The graph is 16 times as large, and a list that doubles may have twice the room that it needs.
   expect large <= 2 * 16 * small
 }
+
+test "the memory that's asked for grows in step with a plan of the whole graph" {
+  shape = each(Shape.all)
+  listing = Listing.every_node
+  small = sim.bytes_allocated(() => Sample { shape, listing, size: 30 * 30 }.check_plans())
+  large = sim.bytes_allocated(() => Sample { shape, listing, size: 120 * 120 }.check_plans())
+  expect large <= 2 * 16 * small
+}
+
+test "a small plan asks for the same memory, however much of the graph it leaves out" {
+  shape = each(Shape.chain, Shape.hub, Shape.dense_order)
+  expect bytes_for_small_plans(shape, 120 * 120) == bytes_for_small_plans(shape, 30 * 30)
+}
+
+// In these shapes, node 1 affects one other node, and the last but one needs at most one other.
+fn bytes_for_small_plans(shape: Shape, size: Size) -> Int {
+  sample = Sample { shape, listing: :every_node, size }
+  graph = scc.find(sample.listed(), node => sample.successors(node))
+  sim.bytes_allocated(() => {
+    _ = graph.affected_by([1])
+    _ = graph.needed_by([sample.node_count() - 2])
+  })
+}
+
+test "a large key isn't copied for each component that it causes" {
+  large_key = "x".repeat(100_000)
+  graph = scc.find_by(
+    [0],
+    node => if node == 0 { large_key } else { "{node}" },
+    node => [min(node + 1, 99)],
+  )
+
+  keys: List<Text> = [large_key]
+  expect graph.needed_by(keys).stages.size == 100
+  expect sim.bytes_allocated(() => { _ = graph.needed_by(keys) }) < 2 * large_key.size
+}
