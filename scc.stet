@@ -1,6 +1,6 @@
 // Finds the strongly connected components of a directed graph: the groups of nodes that can all
 // reach each other. They come in topological order, with the links between them, and an example
-// loop for each cyclic one.
+// loop for each cyclic one. A `Planner` then says what work a change calls for, and in what order.
 //
 // Apart from looking up nodes in a hash map, the work is linear in nodes and edges. Nothing
 // recurses, so a chain can be as long as memory allows.
@@ -12,6 +12,8 @@ import ./src/holdups
 import ./src/numbering { NumberedGraph }
 import ./src/planning { Links, Schedule }
 
+part src/planner
+
 pub type Component<Node> = condensation.Component<Node>
 
 // A graph's components. `K` is the type of the keys that its nodes were compared by.
@@ -20,8 +22,6 @@ pub type ComponentGraph<Node: Owned, K: Key + Owned> {
   pub readonly components: List<Component<Node>>,
   numbers: Map<K, Size>,
   component_by_number: List<Size>,
-  lowest_cyclic: List<Size?>,
-  links: Links,
 
   // The steps that led here, for `is_right_for` to name. They aren't stored.
   numbered: ProofOnly<NumberedGraph<Node, K>>,
@@ -29,70 +29,12 @@ pub type ComponentGraph<Node: Owned, K: Key + Owned> {
 }
   claim every _, number in @numbers { number < @component_by_number.size }
 
-// The work for some keys, where an edge means "depends on".
-pub data Plan<K: Owned> {
-  // To be worked from first to last. Each component is in the earliest stage that comes after all
-  // the planned ones that it points to, so those in one stage can run side by side. No stage is
-  // empty, and each is in rising order of id.
-  stages: List<List<Step<K>>>,
-
-  // The keys that the graph lacks, each once, in the order that they were given.
-  unknown_keys: List<K>,
-}
-
-// One planned component. A cyclic one is planned whole.
-pub data Step<K: Owned> {
-  id: Size,
-
-  // The first of the given keys that would, alone, have brought it into the plan. Steps share their
-  // cause, since a copy of a large key for each of them would be quadratic.
-  cause: Frozen<K>,
-}
-
 // Returns the position in `components` of the node with this key, or none if the graph has no such
 // node. After `find`, a node is its own key.
 pub fn ComponentGraph.component_of(self, key: K) -> Size? {
   claim never panics
 
   @component_by_number[try @numbers.get(key)]
-}
-
-// Says which loop holds a component up: the lowest id among the cyclic components that it leads to,
-// counting itself, or none if it leads to no loop. This takes constant time.
-pub fn ComponentGraph.held_up_by(self, id: Size) -> Size? {
-  require id < @components.size
-
-  @lowest_cyclic[id]
-}
-
-// Plans the components of these keys, and every component that leads to one of them. Its cost
-// doesn't depend on the rest of the graph.
-pub fn ComponentGraph.affected_by<Node: Owned, K: Key + Copy + Owned>(self, keys: [K]) -> Plan<K> {
-  starts = keys.map(key => @component_of(key))
-  with_keys(@links.affected_by(starts), keys, starts)
-}
-
-// Plans the components of these keys, and every component that they lead to. Its cost doesn't
-// depend on the rest of the graph.
-pub fn ComponentGraph.needed_by<Node: Owned, K: Key + Copy + Owned>(self, keys: [K]) -> Plan<K> {
-  starts = keys.map(key => @component_of(key))
-  with_keys(@links.needed_by(starts), keys, starts)
-}
-
-// Names a schedule's causes by their keys. `starts` has each key's component.
-fn with_keys<K: Key + Copy + Owned>(schedule: Schedule, keys: [K], starts: [Size?]) -> Plan<K> {
-  var unknown = Set<K>()
-  for at, key in keys {
-    if starts[at] is none { unknown.add(key) }
-  }
-
-  shared = keys.map(key => Frozen.of(key))
-  Plan {
-    stages: schedule.stages.map(ids => {
-      ids.map(id => Step { id, cause: shared[schedule.causes[id]] })
-    }),
-    unknown_keys: unknown.into_list(),
-  }
 }
 
 // Finds the components of a graph whose nodes are compared with `==`. See `find_by`.
@@ -127,10 +69,8 @@ pub fn find_by<Node: Copy + Owned, K: Key + Owned, E>(
     components: condensed.components.map(component => with_nodes(component, graph.nodes)),
     numbers: graph.numbers,
     component_by_number: condensed.component_of,
-    lowest_cyclic: holdups.lowest_cyclic(condensed.components),
     numbered: proof_only(graph),
     condensed: proof_only(condensed),
-    links: Links.of(condensed.components),  // This comes last, so that it needs no copy.
   }
 }
 

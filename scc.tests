@@ -108,10 +108,11 @@ test "a sparse graph's components are held up as the model says" (seed: u64) {
 fn check_holdups(edges: [List<Size>]) {
   nodes = List.filled_by(edges.size, node => Size(node))
   graph = find(nodes, node => edges[node])
+  planner = Planner(graph)
   on_loops = nodes.filter(node => edges[node].any(next => model.leads_to(edges, next, node)))
   for id, component in graph.components {
     reached = on_loops.filter(node => model.leads_to(edges, component.members[0], node))
-    expect graph.held_up_by(id) == reached.filter_map(node => graph.component_of(node)).min()
+    expect planner.held_up_by(id) == reached.filter_map(node => graph.component_of(node)).min()
   }
 }
 
@@ -129,8 +130,14 @@ test "a sparse graph is planned as the model says" (seed: u64) {
 // Some of the keys may be beyond the graph.
 fn check_plans(edges: [List<Size>], keys: [Size]) {
   graph = find(List.filled_by(edges.size, node => Size(node)), node => edges[node])
-  check_plan(graph, keys, graph.needed_by(keys), (key, node) => model.leads_to(edges, key, node))
-  check_plan(graph, keys, graph.affected_by(keys), (key, node) => model.leads_to(edges, node, key))
+  planner = Planner(graph)
+  check_plan(graph, keys, planner.needed_by(keys), (key, node) => model.leads_to(edges, key, node))
+  check_plan(
+    graph,
+    keys,
+    planner.affected_by(keys),
+    (key, node) => model.leads_to(edges, node, key),
+  )
 }
 
 fn check_plan(

@@ -1,14 +1,13 @@
 // Finds the loop that holds each component up.
-import ./condensation { Component }
 
 // Returns, for each component, the lowest id among the cyclic ones that it leads to, counting
 // itself.
-pub fn lowest_cyclic(components: [Component<Size>]) -> List<Size?> {
-  var lowest = List<Size?>.filled(components.size, none)
+pub fn lowest_cyclic(dependencies: [List<Size>], is_cyclic: [Bool]) -> List<Size?> {
+  var lowest = List<Size?>.filled(dependencies.size, none)
 
   // Links lead to later components, so those are done first, and none has a lower id than this one.
-  for id, component in reverse components {
-    lowest[id] = if component.cycle is none { lowest_of(component.successors, lowest) } else { id }
+  for id, targets in reverse dependencies {
+    lowest[id] = if is_cyclic[id] { id } else { lowest_of(targets, lowest) }
   }
 
   lowest

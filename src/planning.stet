@@ -3,7 +3,6 @@
 // A plan never looks at a link that has an end outside it, or makes a list as long as the graph. So
 // its cost doesn't depend on what it leaves out.
 import ./causes
-import ./condensation { Component }
 
 // For each component, the ones that it depends on, which all have higher ids, and the ones that
 // depend on it.
@@ -12,11 +11,7 @@ pub type Links { dependencies: List<List<Size>>, dependents: List<List<Size>> }
 // `causes` has, for each planned id, the position of the first start that brought it in.
 pub data Schedule { stages: List<List<Size>>, causes: Map<Size, Size> }
 
-pub fn Links.of(take components: List<Component<Size>>) -> Links {
-  var dependencies = List<List<Size>>()
-  dependencies.reserve(components.size)
-  for component in take components { dependencies.push(component.successors) }
-
+pub fn Links.of(take dependencies: List<List<Size>>) -> Links {
   Links { dependents: turned_around(dependencies), dependencies }
 }
 

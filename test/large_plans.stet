@@ -1,5 +1,5 @@
 // Makes small plans in graphs of a million nodes, and plans that cover all of such a graph.
-import scc { ComponentGraph, Plan }
+import scc { Plan, Planner }
 import ./shapes { Shape }
 import ./timing { cpu_time }
 
@@ -11,14 +11,14 @@ fn main() {
   check_small_plans(
     "affected",
     node => if node == 0 { List.filled_by(million, at => at + 1) } else { [] },
-    (graph, amount) => members(graph, graph.affected_by([amount])) == [[amount], [0]],
+    (planner, amount) => members(planner, planner.affected_by([amount])) == [[amount], [0]],
   )
 
   // Node 0 is a rate that a million cells read.
   check_small_plans(
     "needed",
     node => if node == 0 { [] } else { [0] },
-    (graph, cell) => members(graph, graph.needed_by([cell])) == [[0], [cell]],
+    (planner, cell) => members(planner, planner.needed_by([cell])) == [[0], [cell]],
   )
 
   check_chain()
@@ -31,14 +31,15 @@ fn main() {
 fn check_small_plans(
   kind: Str,
   successors: fn(Int) -> List<Int>,
-  plans_rightly: fn(ComponentGraph<Int, Int>, Int) -> Bool,
+  plans_rightly: fn(Planner<Int, Int>, Int) -> Bool,
 ) {
   nodes = List.filled_by(million + 1, node => Int(node))
   var graph = scc.find(List<Int>(), successors)
   finding = cpu_time(() => { graph = scc.find(nodes, successors) })
+  planner = Planner(graph)
   planning = cpu_time(() => {
     for node in 1..=million by million / plan_count {
-      if not plans_rightly(graph, node) { panic("the {kind} plan for {node} is wrong") }
+      if not plans_rightly(planner, node) { panic("the {kind} plan for {node} is wrong") }
     }
   })
 
@@ -48,14 +49,14 @@ fn check_small_plans(
 
 fn check_chain() {
   last = million - 1
-  graph = scc.find([0], node => if node < last { [node + 1] } else { [] })
+  planner = Planner(scc.find([0], node => if node < last { [node + 1] } else { [] }))
   expected: List<List<Int>> = List.filled_by(million, stage => [last - stage])
-  for plan in [graph.affected_by([last]), graph.needed_by([0])] {
-    if members(graph, plan) != expected { panic("a chain should have one stage for each node") }
+  for plan in [planner.affected_by([last]), planner.needed_by([0])] {
+    if members(planner, plan) != expected { panic("a chain should have one stage for each node") }
   }
 }
 
 // The nodes in each stage.
-fn members(graph: ComponentGraph<Int, Int>, plan: Plan<Int>) -> List<List<Int>> {
-  plan.stages.map(stage => stage.flat_map(step => graph.components[step.id].members))
+fn members(planner: Planner<Int, Int>, plan: Plan<Int>) -> List<List<Int>> {
+  plan.stages.map(stage => stage.flat_map(step => planner.graph.components[step.id].members))
 }

@@ -41,11 +41,11 @@ pub fn Sample.check(self) {
 // Plans the whole graph in both ways, with every node as a key, and asks what holds each component
 // up. Panics unless the totals are right.
 pub fn Sample.check_plans(self) {
-  graph = scc.find(@listed(), node => @successors(node))
+  planner = scc.Planner(scc.find(@listed(), node => @successors(node)))
   keys = span(0, @node_count())
   expected = @expected()
   stage_count = if @shape is :hub { 2 } else { expected.components }
-  for plan in [graph.affected_by(keys), graph.needed_by(keys)] {
+  for plan in [planner.affected_by(keys), planner.needed_by(keys)] {
     steps = plan.stages.sum(stage => stage.size)
     if steps != expected.components or plan.stages.size != stage_count {
       panic("{self} has a plan of {steps} steps in {plan.stages.size} stages")
@@ -53,8 +53,8 @@ pub fn Sample.check_plans(self) {
   }
 
   // In these shapes, either every component is cyclic or none is.
-  for id in 0..graph.components.size {
-    if graph.held_up_by(id) != (if expected.nodes_on_loops > 0 { id } else { none }) {
+  for id in 0..planner.graph.components.size {
+    if planner.held_up_by(id) != (if expected.nodes_on_loops > 0 { id } else { none }) {
       panic("in {self}, component {id} is held up by the wrong loop")
     }
   }

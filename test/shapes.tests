@@ -27,10 +27,10 @@ test "a small plan asks for the same memory, however much of the graph it leaves
 // In these shapes, node 1 affects one other node, and the last but one needs at most one other.
 fn bytes_for_small_plans(shape: Shape, size: Size) -> Int {
   sample = Sample { shape, listing: :every_node, size }
-  graph = scc.find(sample.listed(), node => sample.successors(node))
+  planner = scc.Planner(scc.find(sample.listed(), node => sample.successors(node)))
   sim.bytes_allocated(() => {
-    _ = graph.affected_by([1])
-    _ = graph.needed_by([sample.node_count() - 2])
+    _ = planner.affected_by([1])
+    _ = planner.needed_by([sample.node_count() - 2])
   })
 }
 
@@ -42,7 +42,8 @@ test "a large key isn't copied for each component that it causes" {
     node => [min(node + 1, 99)],
   )
 
+  planner = scc.Planner(graph)
   keys: List<Text> = [large_key]
-  expect graph.needed_by(keys).stages.size == 100
-  expect sim.bytes_allocated(() => { _ = graph.needed_by(keys) }) < 2 * large_key.size
+  expect planner.needed_by(keys).stages.size == 100
+  expect sim.bytes_allocated(() => { _ = planner.needed_by(keys) }) < 2 * large_key.size
 }
