@@ -1,5 +1,5 @@
 // Two uses of the package: a build tool explains circular imports, and a spreadsheet orders its
-// recalculation.
+// recalculation, and recalculates after an edit.
 import scc
 
 fn main() {
@@ -11,6 +11,19 @@ fn main() {
     Cell { name: "bonus", reads: ["profit"] },
     Cell { name: "profit", reads: ["total", "bonus"] },
   ])
+
+  var sheet = Sheet([
+    Cell { name: "profit", reads: ["total", "bonus"] },
+    Cell { name: "bonus", reads: ["profit"] },
+    Cell { name: "report", reads: ["profit"] },
+    Cell { name: "total", reads: ["price", "tax", "fee"] },
+    Cell { name: "tax", reads: ["rate"] },
+    Cell { name: "fee", reads: ["rate"], amount: 1 },
+    Cell { name: "price", amount: 100 },
+    Cell { name: "rate", amount: 5 },
+  ])
+
+  sheet.set_amount("rate", 7)
 }
 
 fn imports_of(file: Text) -> List<Text> {
@@ -33,7 +46,8 @@ fn explain_circular_imports() {
   }
 }
 
-data Cell { name: Text, reads: List<Text> = [] }
+// A cell's value is its own amount, plus the values of the cells that it reads.
+data Cell { name: Text, reads: List<Text> = [], amount: Int = 0 }
 
 fn order_recalculation(cells: [Cell]) {
   sheet = Map.of(cells, cell => (cell.name, cell))
@@ -46,5 +60,49 @@ fn order_recalculation(cells: [Cell]) {
     names = component.members.join(", ")
     action = if component.cycle is none { "calculate" } else { "solve together" }
     Console.print("{action}: {names}")
+  }
+}
+
+// A cell that's held up by a loop has no value.
+type Sheet { cells: Map<Text, Cell>, planner: scc.Planner<Text, Text>, values: Map<Text, Int> }
+
+// The components are found once, and serve for every edit of an amount.
+fn Sheet.new(listed: [Cell]) -> Sheet {
+  cells = Map.of(listed, cell => (cell.name, cell))
+  planner = scc.Planner(scc.find(cells.keys(), name => cells[name].reads))
+  var sheet = Sheet { cells, planner, values: Map() }
+  for stage in sheet.planner.needed_by(sheet.cells.keys()).stages {
+    for step in stage { sheet.calculate(step.id) }
+  }
+
+  sheet
+}
+
+// Recalculates just the cells that the edit affects, and prints them.
+fn Sheet.set_amount(edit self, name: Text, amount: Int) {
+  @cells[name].amount = amount
+  for number, stage in @planner.affected_by([name]).stages {
+    for step in stage {
+      @calculate(step.id)
+      Console.print("stage {number + 1}, since {step.cause} changed: {@shown(step.id)}")
+    }
+  }
+}
+
+fn Sheet.calculate(edit self, id: Size) {
+  if @planner.held_up_by(id) is not none { return }
+
+  // With no loop, a component has one member.
+  cell = @cells[@planner.graph.components[id].members[0]]
+  @values[cell.name] = cell.amount + cell.reads.sum(name => @values[name])
+}
+
+fn Sheet.shown(self, id: Size) -> Text {
+  components = @planner.graph.components
+  names = components[id].members.join(", ")
+  if @planner.held_up_by(id) is some(loop_id) {
+    "{names} = circular error at {components[loop_id].members[0]}"
+  } else {
+    "{names} = {@values[names]}"
   }
 }

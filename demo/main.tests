@@ -1,5 +1,7 @@
+import random
 import sim
 import system { FakeLog, FakeStdout }
+import /src/model
 import /test/shapes { Sample, Shape }
 
 test "the demo explains the circular import, and calculates each cell after those that it reads" {
@@ -11,7 +13,38 @@ test "the demo explains the circular import, and calculates each cell after thos
     "calculate: tax",
     "calculate: total",
     "solve together: bonus, profit",
+    "stage 1, since rate changed: rate = 7",
+    "stage 2, since rate changed: tax = 7",
+    "stage 2, since rate changed: fee = 8",
+    "stage 3, since rate changed: total = 115",
+    "stage 4, since rate changed: profit, bonus = circular error at profit",
+    "stage 5, since rate changed: report = circular error at profit",
   ]
+}
+
+test "after any edits, a sheet has the values that a new one would" (seed: u64) {
+  var rng = random.new(seed)
+  edges = model.mostly_acyclic(edit rng)
+  var cells = List.filled_by(edges.size, node => {
+    Cell { name: "A{node}", reads: edges[node].map(target => "A{target}"), amount: node }
+  })
+
+  var sheet = Sheet(cells)
+  for _ in 0..5 {
+    edit cell = cells[rng.below(cells.size)]
+    cell.amount = rng.below(1000)
+    with Console = FakeStdout.new() { sheet.set_amount(cell.name, cell.amount) }
+    expect sheet.values == Sheet(cells).values
+  }
+}
+
+test "an edit asks for the same memory, however many cells it leaves alone" {
+  expect bytes_to_edit(1600) == bytes_to_edit(100)
+}
+
+fn bytes_to_edit(rows: Size) -> Int {
+  var sheet = Sheet(shares_of_total(rows))
+  with Console = FakeStdout.new() { sim.bytes_allocated(() => sheet.set_amount("B7", 1)) }
 }
 
 test "a total that every row reads isn't paid for again in each row" {
