@@ -10,6 +10,7 @@ pub module
 import ./src/condensation { Condensation }
 import ./src/holdups
 import ./src/numbering { NumberedGraph }
+import ./src/paths { reaches }
 import ./src/planning { Links, Schedule }
 
 part src/planner
@@ -28,10 +29,15 @@ pub type ComponentGraph<Node: Owned, K: Key + Owned> {
   condensed: ProofOnly<Condensation>,
 }
   claim every _, number in @numbers { number < @component_by_number.size }
+  claim every id in @component_by_number { id < @components.size }
+  claim every id, component in @components {
+    every other in component.successors { id < other < @components.size }
+  }
 
 // Returns the position in `components` of the node with this key, or none if the graph has no such
 // node. After `find`, a node is its own key.
 pub fn ComponentGraph.component_of(self, key: K) -> Size? {
+  claim if result is some(id) { id < @components.size }
   claim never panics
 
   @component_by_number[try @numbers.get(key)]

@@ -1,23 +1,100 @@
 // Finds the loop that holds each component up.
+import ./paths {
+  has_first_edge, points_later, reaches, reaches_itself, reaches_later, reaches_successor,
+  reaches_through,
+}
 
-// Returns, for each component, the lowest id among the cyclic ones that it leads to, counting
-// itself.
+// `answer` is the lowest id among the cyclic components that component `id` leads to, counting
+// itself, or none if there aren't any.
+pub spec fn is_lowest_cyclic(
+  dependencies: [List<Size>],
+  is_cyclic: [Bool],
+  id: Size,
+  answer: Size?,
+) -> Bool {
+  (if answer is some(low) {
+    is_cyclic.get(low) == true and reaches(dependencies, id, low)
+  })
+    and every other in 0..is_cyclic.size {
+      if is_cyclic[other] and reaches(dependencies, id, other) { is_at_most(answer, other) }
+    }
+}
+
+spec fn is_at_most(answer: Size?, limit: Int) -> Bool { answer is some(low) and low <= limit }
+
+// Returns that answer for each component.
 pub fn lowest_cyclic(dependencies: [List<Size>], is_cyclic: [Bool]) -> List<Size?> {
+  proved require points_later(dependencies) and is_cyclic.size == dependencies.size
+  claim result.size == dependencies.size
+  claim every id, answer in result { is_lowest_cyclic(dependencies, is_cyclic, id, answer) }
+  claim terminates
+  claim never panics
+
   var lowest = List<Size?>.filled(dependencies.size, none)
 
   // Links lead to later components, so those are done first, and none has a lower id than this one.
   for id, targets in reverse dependencies {
-    lowest[id] = if is_cyclic[id] { id } else { lowest_of(targets, lowest) }
+    invariant lowest.size == dependencies.size and every done in id..lowest.size {
+      is_lowest_cyclic(dependencies, is_cyclic, done, lowest[done])
+    }
+
+    answer: Size? = if is_cyclic[id] { id } else { lowest_of(targets, lowest) }
+    proof follows_from_links(dependencies, is_cyclic, lowest, id, answer)
+    lowest[id] = answer
   }
 
   lowest
 }
 
 fn lowest_of(ids: [Size], lowest: [Size?]) -> Size? {
+  proved require every id in ids { id < lowest.size }
+  claim is_least_of(ids, lowest, result)
+
   var best: Size? = none
-  for id in ids {
+  for at, id in ids {
+    invariant is_least_of(ids[..at], lowest, best)
+
     if lowest[id] is some(found) { best = min(found, best else found) }
   }
 
   best
+}
+
+spec fn is_least_of(ids: [Size], lowest: [Size?], best: Size?) -> Bool {
+  (every id in ids {
+    id < lowest.size and if lowest[id] is some(found) { is_at_most(best, found) }
+  }) and (best is none or any id in ids { lowest[id] == best })
+}
+
+// A component leads to itself, and to just what its dependencies lead to.
+proof fn follows_from_links(
+  dependencies: [List<Size>],
+  is_cyclic: [Bool],
+  lowest: [Size?],
+  id: Size,
+  answer: Size?,
+) {
+  require points_later(dependencies), is_cyclic.size == dependencies.size
+  require lowest.size == dependencies.size, id < dependencies.size
+  require every done in id + 1..lowest.size {
+    is_lowest_cyclic(dependencies, is_cyclic, done, lowest[done])
+  }
+
+  require if is_cyclic[id] { answer == id } else { is_least_of(dependencies[id], lowest, answer) }
+  claim is_lowest_cyclic(dependencies, is_cyclic, id, answer)
+
+  reaches_itself(dependencies, id)
+  prove every next in dependencies[id] {
+    if lowest[next] is some(low) { reaches(dependencies, id, low) }
+  } by {
+    reaches_successor(dependencies, id, next)
+    if lowest[next] is some(found) { reaches_through(dependencies, id, next, found) }
+  }
+
+  prove every other in 0..is_cyclic.size {
+    if is_cyclic[other] and reaches(dependencies, id, other) { is_at_most(answer, other) }
+  } by {
+    reaches_later(dependencies, id, other)
+    if other != id { has_first_edge(dependencies, id, other) }
+  }
 }

@@ -7,8 +7,26 @@ pub spec fn is_graph(edges: [List<Size>]) -> Bool {
   }
 }
 
+// Every edge leads to a later node, as a link between components does.
+pub spec fn points_later(edges: [List<Size>]) -> Bool {
+  every node, targets in edges {
+    every target in targets { node < target < edges.size }
+  }
+}
+
 pub spec fn has_edge(edges: [List<Size>], from: Int, to: Int) -> Bool {
   0 <= from < edges.size and any target in edges[from] { target == to }
+}
+
+// For each edge of `other`, `edges` has one that goes the opposite way.
+pub spec fn has_reverse_of(edges: [List<Size>], other: [List<Size>]) -> Bool {
+  every node, targets in other {
+    every target in targets { has_edge(edges, target, node) }
+  }
+}
+
+pub spec fn is_turned_around(edges: [List<Size>], other: [List<Size>]) -> Bool {
+  other.size == edges.size and has_reverse_of(edges, other) and has_reverse_of(other, edges)
 }
 
 pub spec fn is_path(edges: [List<Size>], nodes: [Size]) -> Bool {
@@ -79,4 +97,33 @@ pub proof fn cannot_leave(edges: [List<Size>], is_inside: [Bool], from: Size, to
 
   require is_inside[from], reaches(edges, from, to)
   claim is_inside[to]
+}
+
+// A path that goes anywhere begins with an edge.
+pub proof fn has_first_edge(edges: [List<Size>], from: Size, to: Size) {
+  require reaches(edges, from, to), from != to, from < edges.size
+  claim any next in edges[from] { reaches(edges, next, to) }
+
+  prove every walk: Walk {
+    if walk.joins(edges, from, to) {
+      any next in edges[from] { reaches(edges, next, to) }
+    }
+  } by {
+    prove has_edge(edges, from, walk.nodes[1])
+    reaches_by(edges, walk.nodes[1], to, Walk { nodes: walk.nodes[1..] })
+  }
+}
+
+pub proof fn reaches_later(edges: [List<Size>], from: Size, to: Size) {
+  require points_later(edges), from < edges.size, reaches(edges, from, to)
+  claim from <= to < edges.size
+  decreases edges.size - from
+
+  if from == to { return }
+  has_first_edge(edges, from, to)
+  prove every next in edges[from] {
+    if reaches(edges, next, to) { from <= to < edges.size }
+  } by {
+    reaches_later(edges, next, to)
+  }
 }

@@ -8,6 +8,12 @@ pub type Planner<Node: Owned, K: Key + Owned> {
   links: Links,
   lowest_cyclic: List<Size?>,
 }
+  claim @links.dependencies.size == @graph.components.size
+    and @lowest_cyclic.size == @graph.components.size
+  claim every id, component in @graph.components { @links.dependencies[id] == component.successors }
+  claim every id, answer in @lowest_cyclic {
+    holdups.is_lowest_cyclic(@links.dependencies, @graph.are_cyclic(), id, answer)
+  }
 
 // The work for some keys, where an edge means "depends on".
 pub data Plan<K: Owned> {
@@ -31,6 +37,10 @@ pub data Step<K: Owned> {
 
 // This is linear in the components and their links, so do it once for each graph.
 pub fn Planner.new(take graph: ComponentGraph<Node, K>) -> Planner<Node, K> {
+  claim identical(result.graph, old graph)
+  claim terminates
+  claim never panics
+
   dependencies = graph.components.map(component => component.successors)
   is_cyclic = graph.components.map(component => component.cycle is not none)
   lowest_cyclic = holdups.lowest_cyclic(dependencies, is_cyclic)
@@ -41,6 +51,8 @@ pub fn Planner.new(take graph: ComponentGraph<Node, K>) -> Planner<Node, K> {
 // counting itself, or none if it leads to no loop. This takes constant time.
 pub fn Planner.held_up_by(self, id: Size) -> Size? {
   require id < @graph.components.size
+  claim holdups.is_lowest_cyclic(@links.dependencies, @graph.are_cyclic(), id, result)
+  claim never panics
 
   @lowest_cyclic[id]
 }
@@ -73,4 +85,10 @@ fn with_keys<K: Key + Copy + Owned>(schedule: Schedule, keys: [K], starts: [Size
     }),
     unknown_keys: unknown.into_list(),
   }
+}
+
+// The claims above are written in terms of these definitions, which are never compiled.
+
+spec fn ComponentGraph.are_cyclic(self) -> [Bool] {
+  @components.map(component => component.cycle is not none)
 }

@@ -3,22 +3,41 @@
 // A plan never looks at a link that has an end outside it, or makes a list as long as the graph. So
 // its cost doesn't depend on what it leaves out.
 import ./causes
+import ./paths { has_edge, has_reverse_of, is_graph, is_turned_around, points_later }
 
 // For each component, the ones that it depends on, which all have higher ids, and the ones that
 // depend on it.
-pub type Links { dependencies: List<List<Size>>, dependents: List<List<Size>> }
+pub type Links { pub readonly dependencies: List<List<Size>>, dependents: List<List<Size>> }
+  claim points_later(@dependencies) and is_turned_around(@dependencies, @dependents)
 
 // `causes` has, for each planned id, the position of the first start that brought it in.
 pub data Schedule { stages: List<List<Size>>, causes: Map<Size, Size> }
 
 pub fn Links.of(take dependencies: List<List<Size>>) -> Links {
+  proved require points_later(dependencies)
+  claim result.dependencies == old dependencies
+  claim terminates
+  claim never panics
+
   Links { dependents: turned_around(dependencies), dependencies }
 }
 
 fn turned_around(edges: [List<Size>]) -> List<List<Size>> {
+  proved require is_graph(edges)
+  claim is_turned_around(edges, result)
+
   var sources = List.filled(edges.size, List<Size>())
   for node, targets in edges {
-    for target in targets { sources[target].push(node) }
+    for at, target in targets {
+      invariant sources.size == edges.size and has_reverse_of(edges, sources)
+      invariant every done in 0..node {
+        every other in edges[done] { has_edge(sources, other, done) }
+      }
+
+      invariant every other in targets[..at] { has_edge(sources, other, node) }
+
+      sources[target].push(node)
+    }
   }
 
   sources
