@@ -127,3 +127,15 @@ pub proof fn reaches_later(edges: [List<Size>], from: Size, to: Size) {
     reaches_later(edges, next, to)
   }
 }
+
+// A path can be walked backward, if each of its edges can.
+pub proof fn reaches_back(edges: [List<Size>], reversed: [List<Size>], from: Size, to: Size) {
+  require has_reverse_of(reversed, edges), reaches(edges, from, to)
+  claim reaches(reversed, to, from)
+
+  prove every walk: Walk {
+    if walk.joins(edges, from, to) { reaches(reversed, to, from) }
+  } by {
+    reaches_by(reversed, to, from, Walk { nodes: walk.nodes.reversed() })
+  }
+}

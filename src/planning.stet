@@ -2,7 +2,7 @@
 //
 // A plan never looks at a link that has an end outside it, or makes a list as long as the graph. So
 // its cost doesn't depend on what it leaves out.
-import ./causes
+import ./causes { are_within }
 import ./paths { has_edge, has_reverse_of, is_graph, is_turned_around, points_later }
 
 // For each component, the ones that it depends on, which all have higher ids, and the ones that
@@ -44,12 +44,16 @@ fn turned_around(edges: [List<Size>]) -> List<List<Size>> {
 }
 
 pub fn Links.affected_by(self, starts: [Size?]) -> Schedule {
+  proved require are_within(starts, @dependencies.size)
+
   found = causes.search(@dependents, starts)
   ids = found.keys().sorted()
   Schedule { stages: group_by_stage(ids, stages_of_affected(@dependents, ids)), causes: found }
 }
 
 pub fn Links.needed_by(self, starts: [Size?]) -> Schedule {
+  proved require are_within(starts, @dependencies.size)
+
   found = causes.search(@dependencies, starts)
   ids = found.keys().sorted()
   Schedule { stages: group_by_stage(ids, stages_of_needed(@dependencies, ids)), causes: found }
