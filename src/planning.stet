@@ -2,8 +2,12 @@
 //
 // A plan never looks at a link that has an end outside it, or makes a list as long as the graph. So
 // its cost doesn't depend on what it leaves out.
-import ./causes { are_within }
-import ./paths { has_edge, has_reverse_of, is_graph, is_turned_around, points_later }
+import ./causes { are_within, is_closed }
+import ./paths {
+  has_edge, has_reverse_of, is_graph, is_turned_around, points_later, reaches, reaches_back,
+}
+
+part proofs/planning
 
 // For each component, the ones that it depends on, which all have higher ids, and the ones that
 // depend on it.
@@ -12,6 +16,76 @@ pub type Links { pub readonly dependencies: List<List<Size>>, dependents: List<L
 
 // `causes` has, for each planned id, the position of the first start that brought it in.
 pub data Schedule { stages: List<List<Size>>, causes: Map<Size, Size> }
+
+pub type Kind = affected | needed
+
+// Whether a plan from `start` alone has component `id`.
+pub spec fn brings(dependencies: [List<Size>], kind: Kind, start: Size?, id: Size) -> Bool {
+  start is some(given) and match kind {
+    :affected => reaches(dependencies, id, given)
+    :needed => reaches(dependencies, given, id)
+  }
+}
+
+// The stages have just the components that the starts bring in, each with the first that does.
+pub spec fn Schedule.is_right_for(
+  self,
+  dependencies: [List<Size>],
+  kind: Kind,
+  starts: [Size?],
+) -> Bool {
+  are_stages(dependencies, @stages)
+    and holds_just(@stages, @causes)
+    and has_first_causes(dependencies, kind, starts, @causes)
+}
+
+spec fn holds_just(stages: [List<Size>], planned: Map<Size, Size>) -> Bool {
+  (every stage in stages {
+    every id in stage { planned.has(id) }
+  })
+    and every id, _ in planned {
+      any stage in stages { stage.has(id) }
+    }
+}
+
+spec fn has_first_causes(
+  dependencies: [List<Size>],
+  kind: Kind,
+  starts: [Size?],
+  found: Map<Size, Size>,
+) -> Bool {
+  (every id, cause in found {
+    id < dependencies.size and cause < starts.size and brings(dependencies, kind, starts[cause], id)
+  })
+    and every at, start in starts {
+      every id in 0..dependencies.size {
+        if brings(dependencies, kind, start, id) { found.get(id) is some(cause) and cause <= at }
+      }
+    }
+}
+
+// No stage is empty, and each is in rising order. A component is in just one: the earliest that
+// comes after all those that have one of its dependencies.
+pub spec fn are_stages(dependencies: [List<Size>], stages: [List<Size>]) -> Bool {
+  every number, stage in stages {
+    stage.size > 0 and is_rising(stage) and every id in stage {
+      id < dependencies.size
+        and (number == 0 or any other in dependencies[id] { stages[number - 1].has(other) })
+        and every other_number, others in stages {
+          every other in others {
+            (other != id or other_number == number)
+              and (other_number < number or not has_edge(dependencies, id, other))
+          }
+        }
+    }
+  }
+}
+
+spec fn is_rising(ids: [Size]) -> Bool {
+  every j in 0..ids.size {
+    every i in 0..j { ids[i] < ids[j] }
+  }
+}
 
 pub fn Links.of(take dependencies: List<List<Size>>) -> Links {
   proved require points_later(dependencies)
@@ -45,41 +119,99 @@ fn turned_around(edges: [List<Size>]) -> List<List<Size>> {
 
 pub fn Links.affected_by(self, starts: [Size?]) -> Schedule {
   proved require are_within(starts, @dependencies.size)
+  claim result.is_right_for(@dependencies, :affected, starts)
+  claim terminates
+  claim never panics
 
   found = causes.search(@dependents, starts)
-  ids = found.keys().sorted()
-  Schedule { stages: group_by_stage(ids, stages_of_affected(@dependents, ids)), causes: found }
+  ids = rising_ids(found)
+  stage_of = stages_of_affected(@dependents, ids)
+  proof search_went_backward(@dependencies, @dependents, starts, found)
+  proof delays_are_waits(@dependencies, @dependents, stage_of)
+  stages = group_by_stage(ids, stage_of)
+  proof groups_are_stages(@dependencies, stage_of, stages)
+  Schedule { stages, causes: found }
 }
 
 pub fn Links.needed_by(self, starts: [Size?]) -> Schedule {
   proved require are_within(starts, @dependencies.size)
+  claim result.is_right_for(@dependencies, :needed, starts)
+  claim terminates
+  claim never panics
 
   found = causes.search(@dependencies, starts)
-  ids = found.keys().sorted()
-  Schedule { stages: group_by_stage(ids, stages_of_needed(@dependencies, ids)), causes: found }
+  ids = rising_ids(found)
+  stage_of = stages_of_needed(@dependencies, ids)
+  stages = group_by_stage(ids, stage_of)
+  proof groups_are_stages(@dependencies, stage_of, stages)
+  Schedule { stages, causes: found }
 }
 
-// Finds each id's stage. The ids are in rising order, and include all their own dependents.
+fn rising_ids(found: Map<Size, Size>) -> List<Size> {
+  claim is_rising(result) and are_keys_of(result, found)
+
+  found.keys().sorted()
+}
+
+// Finds each id's stage. The ids include all their own dependents.
 //
 // Each one delays its dependents, and never reads its own dependencies. A total may have a million
 // of those, with just one in the plan.
 fn stages_of_affected(dependents: [List<Size>], ids: [Size]) -> Map<Size, Size> {
+  proved require points_earlier(dependents) and is_rising(ids) and has_its_targets(dependents, ids)
+  claim are_keys_of(ids, result) and are_in_range(result, dependents.size)
+  claim every id in ids { has_delayed(result, id, dependents[id]) }
+  claim are_delayed_from(dependents, result, 0)
+
   var stage_of = Map<Size, Size>()
   for id in ids { stage_of[id] = 0 }
-  for id in reverse ids {
-    next = stage_of[id] + 1
-    for dependent in dependents[id] { stage_of[dependent] = max(stage_of[dependent], next) }
+  for at, id in reverse ids {
+    invariant are_keys_of(ids, stage_of) and are_in_range(stage_of, dependents.size)
+    invariant every done in at..ids.size { has_delayed(stage_of, ids[done], dependents[ids[done]]) }
+    invariant are_delayed_from(dependents, stage_of, ids.get(at) else dependents.size)
+
+    delay_dependents(dependents, id, edit stage_of)
   }
 
   stage_of
 }
 
-// Finds each id's stage. The ids are in rising order, and include all their own dependencies.
+fn delay_dependents(dependents: [List<Size>], id: Size, edit stage_of: Map<Size, Size>) {
+  proved require points_earlier(dependents) and are_in_range(stage_of, dependents.size)
+  proved require stage_of.has(id) and every dependent in dependents[id] { stage_of.has(dependent) }
+  claim only_delayed(dependents, id, old stage_of, stage_of)
+  claim has_delayed(stage_of, id, dependents[id])
+
+  next = stage_of[id] + 1
+  for at, dependent in dependents[id] {
+    invariant only_delayed(dependents, id, old stage_of, stage_of)
+    invariant has_delayed(stage_of, id, dependents[id][..at])
+
+    stage_of[dependent] = max(stage_of[dependent], next)
+  }
+}
+
+// Finds each id's stage. The ids include all their own dependencies.
 fn stages_of_needed(dependencies: [List<Size>], ids: [Size]) -> Map<Size, Size> {
+  proved require points_later(dependencies) and is_rising(ids)
+  proved require has_its_targets(dependencies, ids)
+  claim are_keys_of(ids, result) and are_earliest(dependencies, result)
+
   var stage_of = Map<Size, Size>()
-  for id in reverse ids {
+  for at, id in reverse ids {
+    invariant are_keys_of(ids[at..], stage_of) and are_earliest(dependencies, stage_of)
+    invariant every done, _ in stage_of {
+      every dependency in dependencies[done] { stage_of.has(dependency) }
+    }
+
     var stage: Size = 0
-    for dependency in dependencies[id] { stage = max(stage, stage_of[dependency] + 1) }
+    for seen, dependency in dependencies[id] {
+      invariant stage < dependencies.size - id
+        and comes_right_after(stage, dependencies[id][..seen], stage_of)
+
+      stage = max(stage, stage_of[dependency] + 1)
+    }
+
     stage_of[id] = stage
   }
 
@@ -88,8 +220,20 @@ fn stages_of_needed(dependencies: [List<Size>], ids: [Size]) -> Map<Size, Size> 
 
 // Lists the ids in each stage, keeping their order.
 fn group_by_stage(ids: [Size], stage_of: Map<Size, Size>) -> List<List<Size>> {
+  proved require is_rising(ids) and are_keys_of(ids, stage_of)
+  proved require every _, stage in stage_of { stage < 1 << 48 }
+  claim are_groups(stage_of, result)
+
   var stages = List<List<Size>>()
-  for id in ids {
+  for at, id in ids {
+    invariant are_groups_so_far(stage_of, stages) and every done in ids[..at] {
+      stage_of[done] < stages.size and stages[stage_of[done]].has(done)
+    }
+
+    invariant every group in stages {
+      every member in group { ids[..at].has(member) }
+    }
+
     stage = stage_of[id]
     if stage >= stages.size { stages.grow_to(stage + 1, []) }
     stages[stage].push(id)
