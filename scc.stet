@@ -10,8 +10,7 @@ pub module
 import ./src/condensation { Condensation }
 import ./src/holdups
 import ./src/numbering { NumberedGraph }
-import ./src/paths { reaches }
-import ./src/planning { Links, Schedule }
+import ./src/planning { Kind, Links, Schedule }
 
 part src/planner
 

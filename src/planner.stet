@@ -60,6 +60,10 @@ pub fn Planner.held_up_by(self, id: Size) -> Size? {
 // Plans the components of these keys, and every component that leads to one of them. Its cost
 // doesn't depend on the rest of the graph.
 pub fn Planner.affected_by<Node: Owned, K: Key + Copy + Owned>(self, keys: [K]) -> Plan<K> {
+  claim @is_right_plan(result, :affected, keys)
+  claim terminates
+  claim never panics
+
   starts = keys.map(key => @graph.component_of(key))
   with_keys(@links.affected_by(starts), keys, starts)
 }
@@ -67,28 +71,97 @@ pub fn Planner.affected_by<Node: Owned, K: Key + Copy + Owned>(self, keys: [K]) 
 // Plans the components of these keys, and every component that they lead to. Its cost doesn't
 // depend on the rest of the graph.
 pub fn Planner.needed_by<Node: Owned, K: Key + Copy + Owned>(self, keys: [K]) -> Plan<K> {
+  claim @is_right_plan(result, :needed, keys)
+  claim terminates
+  claim never panics
+
   starts = keys.map(key => @graph.component_of(key))
   with_keys(@links.needed_by(starts), keys, starts)
 }
 
 // Names a schedule's causes by their keys. `starts` has each key's component.
 fn with_keys<K: Key + Copy + Owned>(schedule: Schedule, keys: [K], starts: [Size?]) -> Plan<K> {
-  var unknown = Set<K>()
-  for at, key in keys {
-    if starts[at] is none { unknown.add(key) }
+  proved require starts.size == keys.size and schedule.has_causes_below(keys.size)
+  claim result.ids() == schedule.stages
+  claim every stage in result.stages {
+    every step in stage {
+      schedule.causes.get(step.id) is some(at) and keys.get(at) == step.cause.value
+    }
   }
+
+  claim lists_unknown(result.unknown_keys, keys, starts)
+  claim terminates
+  claim never panics
 
   shared = keys.map(key => Frozen.of(key))
   Plan {
     stages: schedule.stages.map(ids => {
       ids.map(id => Step { id, cause: shared[schedule.causes[id]] })
     }),
-    unknown_keys: unknown.into_list(),
+    unknown_keys: unknown_among(keys, starts),
   }
+}
+
+fn unknown_among<K: Key + Copy + Owned>(keys: [K], starts: [Size?]) -> List<K> {
+  proved require starts.size == keys.size
+  claim lists_unknown(result, keys, starts)
+
+  var seen = Set<K>(), unknown = List<K>()
+  for at, key in keys {
+    invariant lists_unknown(unknown, keys[..at], starts[..at])
+    invariant every other: K { seen.has(other) == unknown.has(other) }
+
+    if starts[at] is none and seen.add(key) { unknown.push(key) }
+  }
+
+  unknown
 }
 
 // The claims above are written in terms of these definitions, which are never compiled.
 
 spec fn ComponentGraph.are_cyclic(self) -> [Bool] {
   @components.map(component => component.cycle is not none)
+}
+
+// All that's promised of a plan. `@links.dependencies` has each component's successors.
+spec fn Planner.is_right_plan(self, plan: Plan<K>, kind: Kind, keys: [K]) -> Bool {
+  planning.are_stages(@links.dependencies, plan.ids())
+    and (every id in 0..@graph.components.size {
+      if any key in keys { @brings(kind, key, id) } {
+        any ids in plan.ids() { ids.has(id) }
+      }
+    })
+    and (every stage in plan.stages {
+      every step in stage { @has_first_cause(step, kind, keys) }
+    })
+    and lists_unknown(plan.unknown_keys, keys, keys.map(key => @graph.component_of(key)))
+}
+
+spec fn Plan.ids(self) -> [List<Size>] { @stages.map(stage => stage.map(step => step.id)) }
+
+// Whether this key would, alone, bring component `id` into a plan.
+spec fn Planner.brings(self, kind: Kind, key: K, id: Size) -> Bool {
+  planning.brings(@links.dependencies, kind, @graph.component_of(key), id)
+}
+
+spec fn Planner.has_first_cause(self, step: Step<K>, kind: Kind, keys: [K]) -> Bool {
+  any at, key in keys {
+    key == step.cause.value
+      and @brings(kind, key, step.id)
+      and every earlier in 0..at { not @brings(kind, keys[earlier], step.id) }
+  }
+}
+
+// `unknown` has just the keys that have no start. Each is given before any that follows it, so none
+// is repeated.
+spec fn lists_unknown<K: Key + Owned>(unknown: [K], keys: [K], starts: [Size?]) -> Bool {
+  starts.size == keys.size
+    and (every at, key in keys { starts[at] is not none or unknown.has(key) })
+    and every place, listed in unknown {
+      any at, key in keys {
+        key == listed and starts[at] is none and every later in place + 1..unknown.size {
+          every before in 0..=at { starts[before] is not none or keys[before] != unknown[later] }
+        }
+      }
+    }
 }

@@ -39,6 +39,10 @@ pub spec fn Schedule.is_right_for(
     and has_first_causes(dependencies, kind, starts, @causes)
 }
 
+pub spec fn Schedule.has_causes_below(self, limit: Int) -> Bool {
+  holds_just(@stages, @causes) and every _, cause in @causes { cause < limit }
+}
+
 spec fn holds_just(stages: [List<Size>], planned: Map<Size, Size>) -> Bool {
   (every stage in stages {
     every id in stage { planned.has(id) }
