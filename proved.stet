@@ -4,7 +4,7 @@
 //
 // `never panics` is claimed here, and not on `find` and `find_by`, because it covers the closures
 // too. There it would be false for a user whose `successors` may panic, as the demo's may.
-import ./scc { ComponentGraph }
+import ./scc { ComponentGraph, Plan, Planner }
 
 pub fn find_in_table(nodes: [Text], arrows: Map<Text, List<Text>>) -> ComponentGraph<Text, Text> {
   claim every node in nodes { result.component_of(node) is not none }
@@ -39,4 +39,71 @@ pub fn find_in_partial_table(
   claim never panics
 
   scc.find(nodes, node => arrows.get(node) else fail NotInTable { node })
+}
+
+// These say in terms of the user's own nodes and edges that a plan does no harm.
+
+pub data Planned { graph: ComponentGraph<Text, Text>, plan: Plan<Text> }
+
+pub fn affected_in_table(nodes: [Text], arrows: Map<Text, List<Text>>, keys: [Text]) -> Planned {
+  claim result.never_starts_early(arrows)
+  claim every id in 0..result.graph.components.size {
+    every other: Size {
+      if reads(result.graph, arrows, id, other) and result.plan.has(other) { result.plan.has(id) }
+    }
+  }
+
+  claim never panics
+
+  planner = Planner(linked_by_table(nodes, arrows))
+  Planned { plan: planner.affected_by(keys), graph: planner.graph }
+}
+
+pub fn needed_in_table(nodes: [Text], arrows: Map<Text, List<Text>>, keys: [Text]) -> Planned {
+  claim result.never_starts_early(arrows)
+  claim every id in 0..result.graph.components.size {
+    every other: Size {
+      if reads(result.graph, arrows, id, other) and result.plan.has(id) { result.plan.has(other) }
+    }
+  }
+
+  claim never panics
+
+  planner = Planner(linked_by_table(nodes, arrows))
+  Planned { plan: planner.needed_by(keys), graph: planner.graph }
+}
+
+fn linked_by_table(nodes: [Text], arrows: Map<Text, List<Text>>) -> ComponentGraph<Text, Text> {
+  claim every id, component in result.components {
+    every other: Size {
+      if reads(result, arrows, id, other) { component.successors.has(other) }
+    }
+  }
+
+  claim never panics
+
+  scc.find(nodes, node => arrows.get(node) else [])
+}
+
+// Whether a member of component `id` has an edge to a member of another one.
+spec fn reads(
+  graph: ComponentGraph<Text, Text>,
+  arrows: Map<Text, List<Text>>,
+  id: Int,
+  other: Int,
+) -> Bool {
+  id != other and graph.components.get(id) is some(component) and any node in component.members {
+    arrows.get(node) is some(targets) and any next in targets { graph.component_of(next) == other }
+  }
+}
+
+// No step reads one in its own stage, or in a later one.
+spec fn Planned.never_starts_early(self, arrows: Map<Text, List<Text>>) -> Bool {
+  every number, stage in @plan.stages {
+    every step in stage {
+      every later in number..@plan.stages.size {
+        every other in @plan.stages[later] { not reads(@graph, arrows, step.id, other.id) }
+      }
+    }
+  }
 }

@@ -10,9 +10,10 @@ pub module
 import ./src/condensation { Condensation }
 import ./src/holdups
 import ./src/numbering { NumberedGraph }
+import ./src/paths { has_edge, reaches, reaches_itself, reaches_successor, reaches_through }
 import ./src/planning { Kind, Links, Schedule }
 
-part src/planner
+part src/planner, src/proofs/planner
 
 pub type Component<Node> = condensation.Component<Node>
 

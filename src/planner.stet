@@ -61,22 +61,28 @@ pub fn Planner.held_up_by(self, id: Size) -> Size? {
 // doesn't depend on the rest of the graph.
 pub fn Planner.affected_by<Node: Owned, K: Key + Copy + Owned>(self, keys: [K]) -> Plan<K> {
   claim @is_right_plan(result, :affected, keys)
+  claim result.is_safe_for(@graph, keys) and result.leaves_nothing_stale(@graph)
   claim terminates
   claim never panics
 
   starts = keys.map(key => @graph.component_of(key))
-  with_keys(@links.affected_by(starts), keys, starts)
+  plan = with_keys(@links.affected_by(starts), keys, starts)
+  proof does_no_harm(self, plan, :affected, keys)
+  plan
 }
 
 // Plans the components of these keys, and every component that they lead to. Its cost doesn't
 // depend on the rest of the graph.
 pub fn Planner.needed_by<Node: Owned, K: Key + Copy + Owned>(self, keys: [K]) -> Plan<K> {
   claim @is_right_plan(result, :needed, keys)
+  claim result.is_safe_for(@graph, keys) and result.lacks_nothing(@graph)
   claim terminates
   claim never panics
 
   starts = keys.map(key => @graph.component_of(key))
-  with_keys(@links.needed_by(starts), keys, starts)
+  plan = with_keys(@links.needed_by(starts), keys, starts)
+  proof does_no_harm(self, plan, :needed, keys)
+  plan
 }
 
 // Names a schedule's causes by their keys. `starts` has each key's component.
@@ -164,4 +170,50 @@ spec fn lists_unknown<K: Key + Owned>(unknown: [K], keys: [K], starts: [Size?]) 
         }
       }
     }
+}
+
+// The harms that a plan mustn't do, in terms of what its user can see.
+
+pub spec fn Plan.has(self, id: Int) -> Bool {
+  any stage in @stages {
+    any step in stage { step.id == id }
+  }
+}
+
+// No key is dropped without a word, and no step points to one in its own stage or a later one.
+pub spec fn Plan.is_safe_for<K: Key + Owned, Node: Owned>(
+  self,
+  graph: ComponentGraph<Node, K>,
+  keys: [K],
+) -> Bool {
+  (every key in keys {
+    if graph.component_of(key) is some(id) { @has(id) } else { @unknown_keys.has(key) }
+  })
+    and every number, stage in @stages {
+      every step in stage {
+        step.id < graph.components.size and every later in number..@stages.size {
+          every other in @stages[later] { not graph.components[step.id].successors.has(other.id) }
+        }
+      }
+    }
+}
+
+// Whatever points to a planned component is planned.
+pub spec fn Plan.leaves_nothing_stale<K: Key + Owned, Node: Owned>(
+  self,
+  graph: ComponentGraph<Node, K>,
+) -> Bool {
+  every id, component in graph.components {
+    every other in component.successors { @has(id) or not @has(other) }
+  }
+}
+
+// Whatever a planned component points to is planned.
+pub spec fn Plan.lacks_nothing<K: Key + Owned, Node: Owned>(
+  self,
+  graph: ComponentGraph<Node, K>,
+) -> Bool {
+  every id, component in graph.components {
+    every other in component.successors { @has(other) or not @has(id) }
+  }
 }
