@@ -14,8 +14,10 @@ pub spec fn are_first_causes(
   causes: Map<Size, Size>,
 ) -> Bool {
   are_real(edges, starts, causes) and every at, start in starts {
-    every node in 0..edges.size {
-      if start is some(from) and reaches(edges, from, node) { is_caused_by(causes, node, at) }
+    every node: Size {
+      if node < edges.size and start is some(from) and reaches(edges, from, node) {
+        is_caused_by(causes, node, at)
+      }
     }
   }
 }

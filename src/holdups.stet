@@ -15,8 +15,10 @@ pub spec fn is_lowest_cyclic(
   (if answer is some(low) {
     is_cyclic.get(low) == true and reaches(dependencies, id, low)
   })
-    and every other in 0..is_cyclic.size {
-      if is_cyclic[other] and reaches(dependencies, id, other) { is_at_most(answer, other) }
+    and every other: Size {
+      if is_cyclic.get(other) == true and reaches(dependencies, id, other) {
+        is_at_most(answer, other)
+      }
     }
 }
 
@@ -91,8 +93,10 @@ proof fn follows_from_links(
     if lowest[next] is some(found) { reaches_through(dependencies, id, next, found) }
   }
 
-  prove every other in 0..is_cyclic.size {
-    if is_cyclic[other] and reaches(dependencies, id, other) { is_at_most(answer, other) }
+  prove every other: Size {
+    if is_cyclic.get(other) == true and reaches(dependencies, id, other) {
+      is_at_most(answer, other)
+    }
   } by {
     reaches_later(dependencies, id, other)
     if other != id { has_first_edge(dependencies, id, other) }

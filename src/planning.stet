@@ -62,8 +62,10 @@ spec fn has_first_causes(
     id < dependencies.size and cause < starts.size and brings(dependencies, kind, starts[cause], id)
   })
     and every at, start in starts {
-      every id in 0..dependencies.size {
-        if brings(dependencies, kind, start, id) { found.get(id) is some(cause) and cause <= at }
+      every id: Size {
+        if id < dependencies.size and brings(dependencies, kind, start, id) {
+          found.get(id) is some(cause) and cause <= at
+        }
       }
     }
 }

@@ -39,3 +39,27 @@ fn component_of_app(imports: Map<Text, List<Text>>) -> Size? {
 fn main() { _ = component_of_app(Map()) }
 END
 stet prove
+
+# The same two things, for plans. A step's id has to be known to be a component's.
+cat > src/main.stet <<'END'
+must not panic
+
+import graphs/scc
+
+fn first_holdup(imports: Map<Text, List<Text>>, changed: [Text]) -> Size? {
+  claim never panics
+
+  planner = scc.Planner(scc.find(["app"], file => imports.get(file) else []))
+  _ = planner.needed_by(changed)
+  for stage in planner.affected_by(changed).stages {
+    for step in stage {
+      if planner.held_up_by(step.id) is some(id) { return id }
+    }
+  }
+
+  none
+}
+
+fn main() { _ = first_holdup(Map(), ["log"]) }
+END
+stet prove

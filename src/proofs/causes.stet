@@ -38,6 +38,7 @@ spec fn unreached_count(edges: [List<Size>], causes: Map<Size, Size>) -> Int {
 
 // No edge leaves the nodes whose causes are at most a start's position, so no path from it does.
 proof fn none_is_missed(edges: [List<Size>], starts: [Size?], causes: Map<Size, Size>) {
+  require edges.size <= 1 << 48  // So that each position is a Size.
   require is_graph(edges), are_real(edges, starts, causes), is_closed(edges, causes)
   require every at, start in starts {
     if start is some(node) { is_caused_by(causes, node, at) }
@@ -46,8 +47,10 @@ proof fn none_is_missed(edges: [List<Size>], starts: [Size?], causes: Map<Size, 
   claim are_first_causes(edges, starts, causes)
 
   prove every at, start in starts {
-    every node in 0..edges.size {
-      if start is some(from) and reaches(edges, from, node) { is_caused_by(causes, node, at) }
+    every node: Size {
+      if node < edges.size and start is some(from) and reaches(edges, from, node) {
+        is_caused_by(causes, node, at)
+      }
     }
   } by {
     is_inside = range_list(0, edges.size).map(other => is_caused_by(causes, other, at))
