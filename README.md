@@ -1,6 +1,6 @@
 # scc
 
-A Stet package that finds the strongly connected components of a directed graph, by Tarjan's algorithm. You get the groups of nodes that can all reach each other, in topological order, with the links between them and an example loop for each cyclic one.
+A Stet package that finds the strongly connected components of a directed graph, by Tarjan's algorithm. You get the groups of nodes that can all reach each other, in topological order, with the links between them and an example loop for each cyclic one. It can then plan the work after a change.
 
 Add it to your project, where DIR is this folder:
 
@@ -37,6 +37,31 @@ fn main() {
 
 A component comes before those that it points to. If your edges mean "depends on", as they do here, use `for component in reverse graph.components` to handle the dependencies first. demo/main.stet orders a spreadsheet's recalculation that way.
 
+## Planning the work after a change
+Read an edge as "depends on". Make a `Planner` once for each graph, and then ask it for as many plans as you like. This goes on from the example above:
+
+```stet
+planner = scc.Planner(graph)
+for number, stage in planner.affected_by(["log"]).stages {
+  for step in stage {
+    files = planner.graph.components[step.id].members.join(", ")
+    Console.print("stage {number}: rebuilding {files} because {step.cause} changed")
+    if planner.held_up_by(step.id) is some(id) { Console.print("   held up by loop {id}") }
+  }
+}
+```
+```text
+stage 0: rebuilding log because log changed
+stage 1: rebuilding orders, customers because log changed
+   held up by loop 1
+stage 2: rebuilding app because log changed
+   held up by loop 1
+```
+
+Work through the stages from first to last. The components in one stage can run side by side, and a cyclic one is a single piece of work. To build a few targets, ask for `needed_by(["orders"])`. demo/main.stet recalculates a spreadsheet after an edit, and shows its circular errors.
+
+**If your edges mean "feeds",** the two kinds change places, and the stages run backward. `needed_by(changed)` has what a change affects, `affected_by(targets)` has what the targets need, and you work through them with `for stage in reverse plan.stages`. That's still a safe order, but each component is then in the latest stage that it can be, and not the earliest. `held_up_by` gives a loop that the component feeds, and not one that it waits for. To learn that, find the components with the edges turned around.
+
 ## The interface
 | | |
 |-|-|
@@ -47,12 +72,22 @@ A component comes before those that it points to. If your edges mean "depends on
 | `component.members` | Its nodes. |
 | `component.successors` | The ids of the other components that it points to, each once. |
 | `component.cycle` | A shortest loop through its first member, or none for a lone node that doesn't point to itself. The last node points back to the first, which isn't repeated. It may leave members out. |
+| `scc.Planner(graph)` | Prepares a graph for plans, in linear time. It keeps the graph as `planner.graph`. If you go on using your own, it's given a copy. |
+| `planner.affected_by(keys)` | Plans the components of those keys, and every component that leads to one of them. |
+| `planner.needed_by(keys)` | Plans the components of those keys, and every component that they lead to. |
+| `planner.held_up_by(id)` | The lowest id among the cyclic components that this one leads to, counting itself, or none. It's a fact of the whole graph, and takes constant time. The id has to be one of the graph's, or it panics. |
+| `plan.stages` | Lists of steps. Each component is in the earliest stage that comes after all the planned ones that it points to. No stage is empty, and each is in rising order of id. |
+| `plan.unknown_keys` | The keys that the graph lacks, each once, in the order given. The rest are still planned. After `find_by`, give keys and not nodes, since your functions are never called again. |
+| `step.id` | The component to work on. |
+| `step.cause` | The first of your keys that would, alone, have brought it into the plan. It's a `Frozen`, so that steps can share a large key. It prints as the key, and `step.cause.value` is the key itself. |
 
 A successor that you didn't list is a node too, so it's enough to list the entry points, as long as they lead to finitely many nodes. `successors` is called once for each node. It may read files or fail, and its failure is passed on to you.
 
 Nodes are looked up in a hash map, and the rest of the work is linear. Nothing recurses, so a long chain can't overflow the stack. A chain of a million Ints takes about half a second.
 
 Use nodes that are cheap to copy, such as ids or names, since `successors` returns one for each edge. A record that holds its own list of edges is copied, list and all, for every edge to it, which can turn a tenth of a second into minutes. If you want such records as nodes, wrap them with `Frozen.of`, and give `find_by` a small key.
+
+A plan's cost doesn't depend on the part of the graph that it leaves out. Apart from hash lookups and sorting the planned ids, its work is linear in the keys, the planned components and the links between those. A plan of two components takes about a microsecond, even if one is a total that reads a million amounts.
 
 ## What's proved
 - Every listed node, and every successor, is in exactly one component, and `component_of` says which. No component is empty.
@@ -64,18 +99,29 @@ Use nodes that are cheap to copy, such as ids or names, since `successors` retur
 - `find` and `find_by` never panic or overflow the stack, unless a function that you gave them does. Nor does `component_of`.
 - Once the nodes have been numbered, finding the components, links and loops always ends.
 
+Of plans:
+- A plan has every component that's affected, or needed, once, and no other.
+- No component comes before, or alongside, a planned one that it points to. Each is in the earliest stage that allows. No stage is empty, and each is in rising order of id.
+- An affected plan has whatever points to a planned component, and a needed plan has whatever a planned component points to.
+- A step's cause is the first key that would, alone, have brought it in.
+- The unknown keys are just those that the graph lacks, each once, in the order given.
+- `held_up_by` gives the lowest id among the cyclic components that one leads to, counting itself, and none only if there aren't any.
+- Making a planner and asking it always end, and never panic or overflow the stack, so long as `held_up_by` is given one of the graph's ids.
+
 ## Where the proofs stop
 - They take the functions that you pass to have no effects, though `successors` may fail. One that reads files runs the same code, but isn't covered.
-- Generic code is proved for the types and closures that it's given. So proved.stet gives it any table of edges between Texts, any table of edges and keys for Ints, and any table that fails on a node that it lacks. `never panics` is claimed of those three calls.
+- Generic code is proved for the types and closures that it's given. So proved.stet gives it any table of edges between Texts, any table of edges and keys for Ints, and any table that fails on a node that it lacks. `never panics` is claimed of those three calls. Plans are proved for the kinds of key in this package, which include Texts and Ints, and proved.stet says what they mean for any table of edges between Texts.
 - Those calls have Ints and Texts as keys. A key of a recursive type can overflow the stack when it's compared, if it's nested millions of levels deep.
 - What's said of the result is about the calls that return one. Running out of memory isn't ruled out.
-- The claims on the result are on `find` and `find_by` in scc.stet. They're written in terms of `stands_for` in src/numbering.stet, and `is_right_for` in src/condensation.stet.
+- The claims on the result are on `find` and `find_by` in scc.stet. They're written in terms of `stands_for` in src/numbering.stet, and `is_right_for` in src/condensation.stet. Those on plans are in src/planner.stet, in terms of `are_stages` and `brings` in src/planning.stet, and `is_lowest_cyclic` in src/holdups.stet.
 
 ## What's only tested
 - That the work is linear. test/shapes.stet has twelve shapes, such as chains, hubs, many triangles and dense graphs, each with every node listed and with just an entry point. test/large_graphs.stet fails if one with a million nodes or edges takes 25 times as long as small ones of the same total size, and test/shapes.tests fails if the memory that's asked for grows faster than the graph. demo/main.tests asks the same of the demo's spreadsheet. A cheap step that's slow only on some other shape could pass both.
+- What a plan costs. test/large_plans.stet fails unless 10,000 small plans in a graph of a million nodes take less time than finding its components did. It also times whole plans, and `held_up_by` for every component, on the twelve shapes. test/shapes.tests fails if a small plan asks for more memory in a larger graph.
+- That asking never calls your functions again, and that no plan changes a later one. A planner doesn't keep the functions, and its methods only read it.
 - That numbering your nodes ends, if they lead to finitely many.
 - That `successors` is called once for each node, and that the search stops at its first failure.
 - The order of a component's links, and that nodes which are already in topological order keep it.
-- That a program of yours can rely on these proofs. test/importer.sh tries one that has claims about a call of `find`, and one that says `must not panic`.
+- That a program of yours can rely on these proofs. test/importer.sh tries one that has claims about a call of `find`, and two that say `must not panic`, one of which asks for plans.
 
 The tests also compare the answers with a slow model, on every graph of up to four nodes and on generated ones, and with Stet's `graph` library on larger ones.

@@ -154,3 +154,17 @@ test "asking never calls the user's functions again" {
   expect planner.held_up_by(0) == 2
   expect (keys_made, nodes_followed) == before
 }
+
+test "if edges mean feeds, what's needed is what a change affects, from the last stage back" {
+  cells: List<Text> = ["price", "tax", "label", "total", "rate"]
+  planner = Planner(scc.find(cells, cell => match cell {
+    "price" => ["tax", "total", "label"]
+    "rate" => ["tax"]
+    "tax" => ["total"]
+    else => []
+  }))
+
+  // The label could have been done alongside the tax.
+  expect shown(planner, planner.needed_by(["price"]))
+    == "label (price), total (price) / tax (price) / price (price)"
+}
