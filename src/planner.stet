@@ -52,6 +52,7 @@ pub fn Planner.new(take graph: ComponentGraph<Node, K>) -> Planner<Node, K> {
 pub fn Planner.held_up_by(self, id: Size) -> Size? {
   require id < @graph.components.size
   claim holdups.is_lowest_cyclic(@links.dependencies, @graph.are_cyclic(), id, result)
+  claim terminates
   claim never panics
 
   @lowest_cyclic[id]
