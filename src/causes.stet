@@ -61,11 +61,13 @@ internal fn search(edges: [List<Size>], starts: [Size?]) -> Map<Size, Size> {
 
   var causes = Map<Size, Size>()
   for cause, start in starts {
-    invariant are_real(edges, starts, causes) and is_closed(edges, causes)
-    invariant every _, earlier in causes { earlier < cause }
-    invariant every done in 0..cause {
-      if starts[done] is some(node) { is_caused_by(causes, node, done) }
-    }
+    // All that the earlier starts lead to has a cause, and nothing else has.
+    invariant are_real(edges, starts, causes)
+      and is_closed(edges, causes)
+      and (every _, earlier in causes { earlier < cause })
+      and every done in 0..cause {
+        if starts[done] is some(node) { is_caused_by(causes, node, done) }
+      }
 
     if start is some(node) and not causes.has(node) { spread(edges, node, cause, edit causes) }
   }

@@ -38,6 +38,7 @@ pub fn lowest_cyclic(dependencies: [List<Size>], is_cyclic: [Bool]) -> List<Size
 
   // Links lead to later components, so those are done first, and none has a lower id than this one.
   for id, targets in reverse dependencies {
+    // The answers for the later components are final.
     invariant lowest.size == dependencies.size and every done in id..lowest.size {
       is_lowest_cyclic(dependencies, is_cyclic, done, lowest[done])
     }
@@ -55,9 +56,7 @@ fn lowest_of(ids: [Size], lowest: [Size?]) -> Size? {
   claim is_least_of(ids, lowest, result)
 
   var best: Size? = none
-  for at, id in ids {
-    invariant is_least_of(ids[..at], lowest, best)
-
+  for id in ids {
     if lowest[id] is some(found) { best = min(found, best else found) }
   }
 

@@ -108,13 +108,11 @@ fn turned_around(edges: [List<Size>]) -> List<List<Size>> {
 
   var sources = List.filled(edges.size, List<Size>())
   for node, targets in edges {
-    for at, target in targets {
+    for target in targets {
       invariant sources.size == edges.size and has_reverse_of(edges, sources)
       invariant every done in 0..node {
         every other in edges[done] { has_edge(sources, other, done) }
       }
-
-      invariant every other in targets[..at] { has_edge(sources, other, node) }
 
       sources[target].push(node)
     }
@@ -133,6 +131,8 @@ pub fn Links.affected_by(self, starts: [Size?]) -> Schedule {
   ids = rising_ids(found)
   stage_of = stages_of_affected(@dependents, ids)
   proof search_went_backward(@dependencies, @dependents, starts, found)
+
+  // Being delayed by each planned dependency is the same as waiting for them all.
   proof delays_are_waits(@dependencies, @dependents, stage_of)
   stages = group_by_stage(ids, stage_of)
   proof groups_are_stages(@dependencies, stage_of, stages)
@@ -189,9 +189,8 @@ fn delay_dependents(dependents: [List<Size>], id: Size, edit stage_of: Map<Size,
   claim has_delayed(stage_of, id, dependents[id])
 
   next = stage_of[id] + 1
-  for at, dependent in dependents[id] {
+  for dependent in dependents[id] {
     invariant only_delayed(dependents, id, old stage_of, stage_of)
-    invariant has_delayed(stage_of, id, dependents[id][..at])
 
     stage_of[dependent] = max(stage_of[dependent], next)
   }

@@ -91,6 +91,8 @@ proof fn search_went_backward(
     }
   } by {
     if reaches(dependents, from, to) { reaches_back(dependents, dependencies, from, to) }
+
+    // The other direction is the same, with the two graphs swapped.
     if reaches(dependencies, to, from) { reaches_back(dependencies, dependents, to, from) }
   }
 }
@@ -122,7 +124,6 @@ proof fn is_used(
 
   if number == groups.size - 1 { return }
   is_used(dependencies, stage_of, groups, number + 1)
-  prove stage_of.get(groups[number + 1][0]) == number + 1
 }
 
 proof fn groups_are_stages(
