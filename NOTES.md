@@ -16,17 +16,19 @@ None.
 10. Nodes are compared by key. Only the first that's met with a key has its edges followed.
 11. Successors are nodes, whether or not they were listed.
 
-For plans, an edge means "depends on". The components that some keys *affect* are their own, and all that lead to one of those. The components that they *need* are their own, and all that those lead to.
+For plans, an edge means "depends on". The components that some keys *affect* are their own, and all that lead to one of those. The components that they *need* are their own, and all that those lead to. A component *has no work* if it isn't cyclic, and its key is in the list that the planner was given.
 
-12. A plan has every component that's affected, or needed, once, and no other. A cyclic one is planned whole.
-13. No component comes before, or alongside, a planned one that it depends on.
-14. Each is in the earliest stage that allows. Components outside the plan don't count. No stage is empty, and a stage is in rising order of id.
+12. A plan has every component that's affected, or needed, and has work, once, and no other. A cyclic one is planned whole, and is never left out.
+13. No component comes before, or alongside, a planned one that it depends on, whether directly or by way of components with no work.
+14. Each is in the earliest stage that allows. Components outside the plan don't count, and one with no work takes no stage. No stage is empty, and a stage is in rising order of id.
 15. A component's cause is the first key in the user's list that would, alone, have brought it into the plan.
 16. A plan's keys are compared as they were when the components were found. A repeated key changes nothing. Keys that the graph lacks are reported with the plan, each once, in the order given, and the rest are still planned.
 17. Asking never calls the user's functions again, and no plan changes a later one.
-18. A plan's cost doesn't grow with the part of the graph that it leaves out. Apart from looking up keys and putting stages in order, its work is linear in the keys given, the components planned and the links between those.
+18. A plan's cost doesn't grow with the part of the graph that isn't affected, or needed. Apart from looking up keys and putting stages in order, its work is linear in the keys given, the components that are affected, or needed, with work or without, and the links between those.
 19. No graph or list of keys makes a plan panic or overflow the stack.
 20. A component is held up by the lowest id among the cyclic components that it leads to, counting itself, or by none. That's a fact of the whole graph, and asking takes constant time.
+21. A plan has just the steps that it would have had with no list, less those with no work, and each keeps its cause. So a key with no work can be asked about, can be a cause, and isn't unknown.
+22. The list's keys are compared as they were when the components were found. Their order doesn't matter. Repeats, and keys that the graph lacks, are ignored. An empty list is the same as none.
 
 ## Other rules
 - An endless graph has no limit. It uses up memory unless `successors` fails.
