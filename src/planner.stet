@@ -18,8 +18,8 @@ pub type Planner<Node: Owned, K: Key + Owned> {
 // The work for some keys, where an edge means "depends on".
 pub data Plan<K: Owned> {
   // To be worked from first to last. Each component is in the earliest stage that comes after all
-  // the planned ones that it points to, so those in one stage can run side by side. No stage is
-  // empty, and each is in rising order of id.
+  // the planned ones that it leads to, so those in one stage can run side by side. No stage is
+  // empty, and each is in rising order of id. Components with no work are left out.
   stages: List<List<Step<K>>>,
 
   // The keys that the graph lacks, each once, in the order that they were given.
@@ -35,8 +35,11 @@ pub data Step<K: Owned> {
   cause: Frozen<K>,
 }
 
-// This is linear in the components and their links, so do it once for each graph.
-pub fn Planner.new(take graph: ComponentGraph<Node, K>) -> Planner<Node, K> {
+// This is linear in the components, their links and `no_work`, so do it once for each graph.
+//
+// Every plan leaves out the components of the keys in `no_work`, unless they're cyclic. Those keys
+// can still be asked about, and be causes. Any that the graph lacks are ignored.
+pub fn Planner.new(take graph: ComponentGraph<Node, K>, no_work: [K] = []) -> Planner<Node, K> {
   claim identical(result.graph, old graph)
   claim terminates
   claim never panics
@@ -44,7 +47,12 @@ pub fn Planner.new(take graph: ComponentGraph<Node, K>) -> Planner<Node, K> {
   dependencies = graph.components.map(component => component.successors)
   is_cyclic = graph.components.map(component => component.cycle is not none)
   lowest_cyclic = holdups.lowest_cyclic(dependencies, is_cyclic)
-  Planner { graph, links: Links.of(dependencies), lowest_cyclic }
+  var has_work = List.filled(graph.components.size, true)
+  for key in no_work {
+    if graph.component_of(key) is some(id) and not is_cyclic[id] { has_work[id] = false }
+  }
+
+  Planner { graph, links: Links.of(dependencies, has_work), lowest_cyclic }
 }
 
 // Says which loop holds a component up: the lowest id among the cyclic components that it leads to,
@@ -58,8 +66,8 @@ pub fn Planner.held_up_by(self, id: Size) -> Size? {
   @lowest_cyclic[id]
 }
 
-// Plans the components of these keys, and every component that leads to one of them. Its cost
-// doesn't depend on the rest of the graph.
+// Plans the components of these keys, and every component that leads to one of them, less those
+// with no work. Its cost doesn't depend on the rest of the graph.
 pub fn Planner.affected_by<Node: Owned, K: Key + Copy + Owned>(self, keys: [K]) -> Plan<K> {
   claim @is_right_plan(result, :affected, keys)
   claim result.is_safe_for(@graph, keys) and result.leaves_nothing_stale(@graph)
@@ -72,8 +80,8 @@ pub fn Planner.affected_by<Node: Owned, K: Key + Copy + Owned>(self, keys: [K]) 
   plan
 }
 
-// Plans the components of these keys, and every component that they lead to. Its cost doesn't
-// depend on the rest of the graph.
+// Plans the components of these keys, and every component that they lead to, less those with no
+// work. Its cost doesn't depend on the rest of the graph.
 pub fn Planner.needed_by<Node: Owned, K: Key + Copy + Owned>(self, keys: [K]) -> Plan<K> {
   claim @is_right_plan(result, :needed, keys)
   claim result.is_safe_for(@graph, keys) and result.lacks_nothing(@graph)

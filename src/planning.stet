@@ -1,7 +1,10 @@
 // Plans work in stages, for components that are known only by their ids.
 //
-// A plan never looks at a link that has an end outside it, or makes a list as long as the graph. So
-// its cost doesn't depend on what it leaves out.
+// A plan never looks at a link that has an end outside what its starts bring in, or makes a list as
+// long as the graph. So its cost doesn't depend on the rest.
+//
+// A component with no work is searched and given a stage like any other, since what depends on it
+// has to wait for what it depends on. But it takes no time, and isn't listed.
 import ./causes { are_within, is_closed }
 import ./paths {
   has_edge, has_reverse_of, is_graph, is_turned_around, points_later, reaches, reaches_back,
@@ -9,12 +12,18 @@ import ./paths {
 
 part proofs/planning
 
-// For each component, the ones that it depends on, which all have higher ids, and the ones that
-// depend on it.
-pub type Links { pub readonly dependencies: List<List<Size>>, dependents: List<List<Size>> }
+// For each component, the ones that it depends on, which all have higher ids, the ones that depend
+// on it, and whether it has work.
+pub type Links {
+  pub readonly dependencies: List<List<Size>>,
+  dependents: List<List<Size>>,
+  pub readonly has_work: List<Bool>,
+}
   claim points_later(@dependencies) and is_turned_around(@dependencies, @dependents)
+  claim @has_work.size == @dependencies.size
 
-// `causes` has, for each planned id, the position of the first start that brought it in.
+// `causes` has, for each id that's brought in, with work or without, the position of the first
+// start that did so.
 pub data Schedule { stages: List<List<Size>>, causes: Map<Size, Size> }
 
 pub type Kind = affected | needed
@@ -93,13 +102,13 @@ spec fn is_rising(ids: [Size]) -> Bool {
   }
 }
 
-pub fn Links.of(take dependencies: List<List<Size>>) -> Links {
-  proved require points_later(dependencies)
-  claim result.dependencies == old dependencies
+pub fn Links.of(take dependencies: List<List<Size>>, take has_work: List<Bool>) -> Links {
+  proved require points_later(dependencies) and has_work.size == dependencies.size
+  claim result.dependencies == old dependencies and result.has_work == old has_work
   claim terminates
   claim never panics
 
-  Links { dependents: turned_around(dependencies), dependencies }
+  Links { dependents: turned_around(dependencies), dependencies, has_work }
 }
 
 fn turned_around(edges: [List<Size>]) -> List<List<Size>> {
@@ -129,12 +138,12 @@ pub fn Links.affected_by(self, starts: [Size?]) -> Schedule {
 
   found = causes.search(@dependents, starts)
   ids = rising_ids(found)
-  stage_of = stages_of_affected(@dependents, ids)
+  stage_of = stages_of_affected(@dependents, @has_work, ids)
   proof search_went_backward(@dependencies, @dependents, starts, found)
 
   // Being delayed by each planned dependency is the same as waiting for them all.
   proof delays_are_waits(@dependencies, @dependents, stage_of)
-  stages = group_by_stage(ids, stage_of)
+  stages = group_by_stage(ids, @has_work, stage_of)
   proof groups_are_stages(@dependencies, stage_of, stages)
   Schedule { stages, causes: found }
 }
@@ -147,8 +156,8 @@ pub fn Links.needed_by(self, starts: [Size?]) -> Schedule {
 
   found = causes.search(@dependencies, starts)
   ids = rising_ids(found)
-  stage_of = stages_of_needed(@dependencies, ids)
-  stages = group_by_stage(ids, stage_of)
+  stage_of = stages_of_needed(@dependencies, @has_work, ids)
+  stages = group_by_stage(ids, @has_work, stage_of)
   proof groups_are_stages(@dependencies, stage_of, stages)
   Schedule { stages, causes: found }
 }
@@ -163,7 +172,7 @@ fn rising_ids(found: Map<Size, Size>) -> List<Size> {
 //
 // Each one delays its dependents, and never reads its own dependencies. A total may have a million
 // of those, with just one in the plan.
-fn stages_of_affected(dependents: [List<Size>], ids: [Size]) -> Map<Size, Size> {
+fn stages_of_affected(dependents: [List<Size>], has_work: [Bool], ids: [Size]) -> Map<Size, Size> {
   proved require points_earlier(dependents) and is_rising(ids) and has_its_targets(dependents, ids)
   claim are_keys_of(ids, result) and are_in_range(result, dependents.size)
   claim every id in ids { has_delayed(result, id, dependents[id]) }
@@ -176,19 +185,24 @@ fn stages_of_affected(dependents: [List<Size>], ids: [Size]) -> Map<Size, Size> 
     invariant every done in at..ids.size { has_delayed(stage_of, ids[done], dependents[ids[done]]) }
     invariant are_delayed_from(dependents, stage_of, ids.get(at) else dependents.size)
 
-    delay_dependents(dependents, id, edit stage_of)
+    delay_dependents(dependents, has_work, id, edit stage_of)
   }
 
   stage_of
 }
 
-fn delay_dependents(dependents: [List<Size>], id: Size, edit stage_of: Map<Size, Size>) {
+fn delay_dependents(
+  dependents: [List<Size>],
+  has_work: [Bool],
+  id: Size,
+  edit stage_of: Map<Size, Size>,
+) {
   proved require points_earlier(dependents) and are_in_range(stage_of, dependents.size)
   proved require stage_of.has(id) and every dependent in dependents[id] { stage_of.has(dependent) }
   claim only_delayed(dependents, id, old stage_of, stage_of)
   claim has_delayed(stage_of, id, dependents[id])
 
-  next = stage_of[id] + 1
+  next = stage_of[id] + Int(has_work[id])
   for dependent in dependents[id] {
     invariant only_delayed(dependents, id, old stage_of, stage_of)
 
@@ -197,7 +211,7 @@ fn delay_dependents(dependents: [List<Size>], id: Size, edit stage_of: Map<Size,
 }
 
 // Finds each id's stage. The ids include all their own dependencies.
-fn stages_of_needed(dependencies: [List<Size>], ids: [Size]) -> Map<Size, Size> {
+fn stages_of_needed(dependencies: [List<Size>], has_work: [Bool], ids: [Size]) -> Map<Size, Size> {
   proved require points_later(dependencies) and is_rising(ids)
   proved require has_its_targets(dependencies, ids)
   claim are_keys_of(ids, result) and are_earliest(dependencies, result)
@@ -214,7 +228,7 @@ fn stages_of_needed(dependencies: [List<Size>], ids: [Size]) -> Map<Size, Size> 
       invariant stage < dependencies.size - id
         and comes_right_after(stage, dependencies[id][..seen], stage_of)
 
-      stage = max(stage, stage_of[dependency] + 1)
+      stage = max(stage, stage_of[dependency] + Int(has_work[dependency]))
     }
 
     stage_of[id] = stage
@@ -223,8 +237,8 @@ fn stages_of_needed(dependencies: [List<Size>], ids: [Size]) -> Map<Size, Size> 
   stage_of
 }
 
-// Lists the ids in each stage, keeping their order.
-fn group_by_stage(ids: [Size], stage_of: Map<Size, Size>) -> List<List<Size>> {
+// Lists the ids that have work in each stage, keeping their order.
+fn group_by_stage(ids: [Size], has_work: [Bool], stage_of: Map<Size, Size>) -> List<List<Size>> {
   proved require is_rising(ids) and are_keys_of(ids, stage_of)
   proved require every _, stage in stage_of { stage < 1 << 48 }
   claim are_groups(stage_of, result)
@@ -239,6 +253,7 @@ fn group_by_stage(ids: [Size], stage_of: Map<Size, Size>) -> List<List<Size>> {
       every member in group { ids[..at].has(member) }
     }
 
+    if not has_work[id] { continue }
     stage = stage_of[id]
     if stage >= stages.size { stages.grow_to(stage + 1, []) }
     stages[stage].push(id)

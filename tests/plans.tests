@@ -168,3 +168,102 @@ test "if edges mean feeds, what's needed is what a change affects, from the last
   expect shown(planner, planner.needed_by(["price"]))
     == "label (price), total (price) / tax (price) / price (price)"
 }
+
+// Its components, from id 0, are in the order that they're listed.
+fn build_graph() -> scc.ComponentGraph<Text, Text> {
+  targets: List<Text> = ["all", "app", "tool", "parser", "printer", "grammar", "layout", "tokens"]
+  scc.find(targets, target => match target {
+    "all" => ["app", "tool"]
+    "app" => ["parser", "printer"]
+    "tool" => ["printer"]
+    "parser" => ["grammar"]
+    "printer" => ["layout"]
+    "grammar" => ["tokens"]
+    else => []
+  })
+}
+
+const nothing_to_run: List<Text> = ["all", "grammar", "layout", "tokens"]
+
+test "with no list of keys that have no work, or an empty one, nothing is left out" {
+  for planner in [Planner(build_graph()), Planner(build_graph(), no_work: [])] {
+    expect shown(planner, planner.needed_by(["all"]))
+      == "layout (all), tokens (all) / printer (all), grammar (all) / tool (all), parser (all)"
+        + " / app (all) / all (all)"
+  }
+}
+
+test "what has no work is left out, and the other steps move up" {
+  planner = Planner(build_graph(), no_work: nothing_to_run)
+  plan = planner.needed_by(["all"])
+  expect shown(planner, plan) == "parser (all), printer (all) / app (all), tool (all)"
+  expect plan.unknown_keys.is_empty()
+}
+
+test "a key with no work can still be a cause" {
+  planner = Planner(build_graph(), no_work: nothing_to_run)
+  plan = planner.affected_by(["layout", "tokens"])
+  expect shown(planner, plan) == "parser (tokens), printer (layout) / app (layout), tool (layout)"
+  expect plan.unknown_keys.is_empty()
+}
+
+test "a plan with no work in it has no stages, and no unknown keys" {
+  planner = Planner(build_graph(), no_work: nothing_to_run)
+  for plan in [planner.needed_by(["grammar"]), planner.affected_by(["all"])] {
+    expect plan.stages.is_empty() and plan.unknown_keys.is_empty()
+  }
+}
+
+test "repeated and unknown keys in the list of no work are ignored" {
+  planner = Planner(build_graph(), no_work: ["tokens", "ghost", "wraith", "tokens"])
+  plan = planner.needed_by(["ghost", "all"])
+  expect shown(planner, plan)
+    == "grammar (all), layout (all) / parser (all), printer (all) / app (all), tool (all) / all (all)"
+  expect plan.unknown_keys == ["ghost"]
+}
+
+test "the list of no work holds keys and not nodes, and never hides a loop" {
+  nodes: List<Text> = ["A", "B", "C", "D", "E"]
+  graph = scc.find_by(
+    nodes,
+    node => node.lower_ascii(),
+    node => match node {
+      "A" => ["b", "e"]
+      "B" => ["c", "d"]
+      "C" => ["b"]
+      "D" => ["d"]
+      else => []
+    },
+  )
+
+  planner = Planner(graph, no_work: ["A", "b", "c", "d", "e"])
+  expect planner.graph.components.map(component => component.members)
+    == [["A"], ["B", "C"], ["D"], ["E"]]
+  expect shown(planner, planner.needed_by(["a"])) == "D (a) / B with C (a) / A (a)"
+  expect holdups(planner) == [1, 1, 2, none]
+}
+
+test "a step still waits for the work behind a component that has none" {
+  // The app only gets to the tokens by way of the parser and the grammar.
+  planner = Planner(build_graph(), no_work: ["parser", "grammar", "printer", "layout"])
+  expect shown(planner, planner.needed_by(["all"]))
+    == "tool (all), tokens (all) / app (all) / all (all)"
+  expect shown(planner, planner.affected_by(["tokens", "layout"]))
+    == "tool (layout), tokens (tokens) / app (tokens) / all (tokens)"
+}
+
+test "units are compiled all at once, however deep their headers go" {
+  units = List.filled_by(300, number => "unit {number}")
+  var includes = Map<Text, List<Text>>(), files = List<Text>()
+  includes["program"] = units
+  for number, unit in units {
+    includes[unit] = ["source {number}", "header {number}"]
+    includes["header {number}"] = if number > 0 { ["header {number / 2}"] } else { [] }
+    files.extend(includes[unit])
+  }
+
+  planner = Planner(scc.find(["program"], file => includes.get(file) else []), no_work: files)
+  for plan in [planner.needed_by(["program"]), planner.affected_by(["header 0"])] {
+    expect plan.stages.map(stage => stage.size) == [300, 1]
+  }
+}
