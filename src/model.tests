@@ -87,3 +87,9 @@ pub fn stages(edges: [List<Size>], planned: [Size]) -> List<List<Size>> {
 
   rounds
 }
+
+// The same graph, with an edge from each node to all the others that it leads to.
+pub fn with_shortcuts(edges: [List<Size>]) -> List<List<Size>> {
+  nodes = List.filled_by(edges.size, node => Size(node))
+  nodes.map(from => nodes.filter(to => to != from and leads_to(edges, from, to)))
+}
