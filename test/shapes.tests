@@ -21,13 +21,17 @@ test "the memory that's asked for grows in step with a plan of the whole graph" 
 
 test "a small plan asks for the same memory, however much of the graph it leaves out" {
   shape = each(Shape.chain, Shape.hub, Shape.dense_order)
-  expect bytes_for_small_plans(shape, 120 * 120) == bytes_for_small_plans(shape, 30 * 30)
+  has_list = each(false, true)
+  expect bytes_for_small_plans(shape, 120 * 120, has_list)
+    == bytes_for_small_plans(shape, 30 * 30, has_list)
 }
 
 // In these shapes, node 1 affects one other node, and the last but one needs at most one other.
-fn bytes_for_small_plans(shape: Shape, size: Size) -> Int {
+// With a list, the odd nodes have no work.
+fn bytes_for_small_plans(shape: Shape, size: Size, has_list: Bool) -> Int {
   sample = Sample { shape, listing: :every_node, size }
-  planner = scc.Planner(scc.find(sample.listed(), node => sample.successors(node)))
+  no_work = sample.listed().filter(node => has_list and node % 2 == 1)
+  planner = scc.Planner(scc.find(sample.listed(), node => sample.successors(node)), no_work)
   sim.bytes_allocated(() => {
     _ = planner.affected_by([1])
     _ = planner.needed_by([sample.node_count() - 2])
