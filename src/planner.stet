@@ -11,6 +11,7 @@ pub type Planner<Node: Owned, K: Key + Owned> {
   claim @links.dependencies.size == @graph.components.size
     and @lowest_cyclic.size == @graph.components.size
   claim every id, component in @graph.components { @links.dependencies[id] == component.successors }
+  claim every id, component in @graph.components { @has_work(id) or component.cycle is none }
   claim every id, answer in @lowest_cyclic {
     holdups.is_lowest_cyclic(@links.dependencies, @graph.are_cyclic(), id, answer)
   }
@@ -41,6 +42,12 @@ pub data Step<K: Owned> {
 // can still be asked about, and be causes. Any that the graph lacks are ignored.
 pub fn Planner.new(take graph: ComponentGraph<Node, K>, no_work: [K] = []) -> Planner<Node, K> {
   claim identical(result.graph, old graph)
+  claim every id, component in result.graph.components {
+    result.has_work(id)
+      == (component.cycle is not none
+        or every key in no_work { result.graph.component_of(key) != id })
+  }
+
   claim terminates
   claim never panics
 
@@ -70,7 +77,11 @@ pub fn Planner.held_up_by(self, id: Size) -> Size? {
 // with no work. Its cost doesn't depend on the rest of the graph.
 pub fn Planner.affected_by<Node: Owned, K: Key + Copy + Owned>(self, keys: [K]) -> Plan<K> {
   claim @is_right_plan(result, :affected, keys)
-  claim result.is_safe_for(@graph, keys) and result.leaves_nothing_stale(@graph)
+  claim @is_safe_plan(result, keys)
+  claim if @leaves_nothing_out() {
+    result.is_safe_for(@graph, keys) and result.leaves_nothing_stale(@graph)
+  }
+
   claim terminates
   claim never panics
 
@@ -84,7 +95,11 @@ pub fn Planner.affected_by<Node: Owned, K: Key + Copy + Owned>(self, keys: [K]) 
 // work. Its cost doesn't depend on the rest of the graph.
 pub fn Planner.needed_by<Node: Owned, K: Key + Copy + Owned>(self, keys: [K]) -> Plan<K> {
   claim @is_right_plan(result, :needed, keys)
-  claim result.is_safe_for(@graph, keys) and result.lacks_nothing(@graph)
+  claim @is_safe_plan(result, keys)
+  claim if @leaves_nothing_out() {
+    result.is_safe_for(@graph, keys) and result.lacks_nothing(@graph)
+  }
+
   claim terminates
   claim never panics
 
@@ -138,16 +153,24 @@ spec fn ComponentGraph.are_cyclic(self) -> [Bool] {
   @components.map(component => component.cycle is not none)
 }
 
+// Whether plans list component `id`.
+pub spec fn Planner.has_work(self, id: Int) -> Bool { @links.has_work.get(id) == true }
+
+// This is true of a planner that was given no list.
+pub spec fn Planner.leaves_nothing_out(self) -> Bool {
+  every id in 0..@graph.components.size { @has_work(id) }
+}
+
 // All that's promised of a plan. `@links.dependencies` has each component's successors.
 spec fn Planner.is_right_plan(self, plan: Plan<K>, kind: Kind, keys: [K]) -> Bool {
   planning.are_stages(@links.dependencies, plan.ids())
     and (every id in 0..@graph.components.size {
-      if any key in keys { @brings(kind, key, id) } {
+      if @has_work(id) and any key in keys { @brings(kind, key, id) } {
         any ids in plan.ids() { ids.has(id) }
       }
     })
     and (every stage in plan.stages {
-      every step in stage { @has_first_cause(step, kind, keys) }
+      every step in stage { @has_work(step.id) and @has_first_cause(step, kind, keys) }
     })
     and lists_unknown(plan.unknown_keys, keys, keys.map(key => @graph.component_of(key)))
 }
@@ -188,6 +211,34 @@ pub spec fn Plan.has(self, id: Int) -> Bool {
     any step in stage { step.id == id }
   }
 }
+
+// Whatever has no work, a key's loop or work is never dropped without a word, and no step leads to
+// another in its own stage or a later one.
+pub spec fn Planner.is_safe_plan(self, plan: Plan<K>, keys: [K]) -> Bool {
+  (every key in keys {
+    if @graph.component_of(key) is some(id) {
+      plan.has(id) or (@graph.components[id].cycle is none and not @has_work(id))
+    } else {
+      plan.unknown_keys.has(key)
+    }
+  })
+    and every number, stage in plan.stages {
+      every step in stage {
+        step.id < @graph.components.size and every later in number..plan.stages.size {
+          every other in plan.stages[later] {
+            other.id == step.id or not @leads_to(step.id, other.id)
+          }
+        }
+      }
+    }
+}
+
+// Whether zero or more links lead from one component to another.
+pub spec fn Planner.leads_to(self, id: Size, other: Size) -> Bool {
+  reaches(@links.dependencies, id, other)
+}
+
+// The other three are for a planner that leaves nothing out.
 
 // No key is dropped without a word, and no step points to one in its own stage or a later one.
 pub spec fn Plan.is_safe_for<K: Key + Owned, Node: Owned>(

@@ -7,7 +7,8 @@
 // has to wait for what it depends on. But it takes no time, and isn't listed.
 import ./causes { are_within, is_closed }
 import ./paths {
-  has_edge, has_reverse_of, is_graph, is_turned_around, points_later, reaches, reaches_back,
+  has_edge, has_first_edge, has_reverse_of, is_graph, is_turned_around, points_later, reaches,
+  reaches_back, reaches_later, reaches_successor, reaches_through,
 }
 
 part proofs/planning
@@ -36,28 +37,32 @@ pub spec fn brings(dependencies: [List<Size>], kind: Kind, start: Size?, id: Siz
   }
 }
 
-// The stages have just the components that the starts bring in, each with the first that does.
+// The stages have just the components with work that the starts bring in, each with the first that
+// does.
 pub spec fn Schedule.is_right_for(
   self,
   dependencies: [List<Size>],
+  has_work: [Bool],
   kind: Kind,
   starts: [Size?],
 ) -> Bool {
   are_stages(dependencies, @stages)
-    and holds_just(@stages, @causes)
+    and holds_just(@stages, has_work, @causes)
     and has_first_causes(dependencies, kind, starts, @causes)
 }
 
 pub spec fn Schedule.has_causes_below(self, limit: Int) -> Bool {
-  holds_just(@stages, @causes) and every _, cause in @causes { cause < limit }
+  every stage in @stages {
+    every id in stage { @causes.get(id) is some(cause) and cause < limit }
+  }
 }
 
-spec fn holds_just(stages: [List<Size>], planned: Map<Size, Size>) -> Bool {
+spec fn holds_just(stages: [List<Size>], has_work: [Bool], found: Map<Size, Size>) -> Bool {
   (every stage in stages {
-    every id in stage { planned.has(id) }
+    every id in stage { found.has(id) and works(has_work, id) }
   })
-    and every id, _ in planned {
-      any stage in stages { stage.has(id) }
+    and every id, _ in found {
+      not works(has_work, id) or any stage in stages { stage.has(id) }
     }
 }
 
@@ -80,21 +85,26 @@ spec fn has_first_causes(
 }
 
 // No stage is empty, and each is in rising order. A component is in just one: the earliest that
-// comes after all those that have one of its dependencies.
+// comes after all those that have another that it leads to.
 pub spec fn are_stages(dependencies: [List<Size>], stages: [List<Size>]) -> Bool {
   every number, stage in stages {
     stage.size > 0 and is_rising(stage) and every id in stage {
       id < dependencies.size
-        and (number == 0 or any other in dependencies[id] { stages[number - 1].has(other) })
+        and (number == 0 or any other in stages[number - 1] { reaches(dependencies, id, other) })
         and every other_number, others in stages {
           every other in others {
-            (other != id or other_number == number)
-              and (other_number < number or not has_edge(dependencies, id, other))
+            if other == id {
+              other_number == number
+            } else {
+              other_number < number or not reaches(dependencies, id, other)
+            }
           }
         }
     }
   }
 }
+
+spec fn works(has_work: [Bool], id: Size) -> Bool { id < has_work.size and has_work[id] }
 
 spec fn is_rising(ids: [Size]) -> Bool {
   every j in 0..ids.size {
@@ -132,7 +142,7 @@ fn turned_around(edges: [List<Size>]) -> List<List<Size>> {
 
 pub fn Links.affected_by(self, starts: [Size?]) -> Schedule {
   proved require are_within(starts, @dependencies.size)
-  claim result.is_right_for(@dependencies, :affected, starts)
+  claim result.is_right_for(@dependencies, @has_work, :affected, starts)
   claim terminates
   claim never panics
 
@@ -142,23 +152,25 @@ pub fn Links.affected_by(self, starts: [Size?]) -> Schedule {
   proof search_went_backward(@dependencies, @dependents, starts, found)
 
   // Being delayed by each planned dependency is the same as waiting for them all.
-  proof delays_are_waits(@dependencies, @dependents, stage_of)
+  proof delays_are_waits(@dependencies, @dependents, @has_work, stage_of)
+  proof leaves_no_gap(@dependencies, :affected, starts, found, stage_of)
   stages = group_by_stage(ids, @has_work, stage_of)
-  proof groups_are_stages(@dependencies, stage_of, stages)
+  proof groups_are_stages(@dependencies, @has_work, stage_of, stages)
   Schedule { stages, causes: found }
 }
 
 pub fn Links.needed_by(self, starts: [Size?]) -> Schedule {
   proved require are_within(starts, @dependencies.size)
-  claim result.is_right_for(@dependencies, :needed, starts)
+  claim result.is_right_for(@dependencies, @has_work, :needed, starts)
   claim terminates
   claim never panics
 
   found = causes.search(@dependencies, starts)
   ids = rising_ids(found)
   stage_of = stages_of_needed(@dependencies, @has_work, ids)
+  proof leaves_no_gap(@dependencies, :needed, starts, found, stage_of)
   stages = group_by_stage(ids, @has_work, stage_of)
-  proof groups_are_stages(@dependencies, stage_of, stages)
+  proof groups_are_stages(@dependencies, @has_work, stage_of, stages)
   Schedule { stages, causes: found }
 }
 
@@ -174,16 +186,20 @@ fn rising_ids(found: Map<Size, Size>) -> List<Size> {
 // of those, with just one in the plan.
 fn stages_of_affected(dependents: [List<Size>], has_work: [Bool], ids: [Size]) -> Map<Size, Size> {
   proved require points_earlier(dependents) and is_rising(ids) and has_its_targets(dependents, ids)
+  proved require has_work.size == dependents.size
   claim are_keys_of(ids, result) and are_in_range(result, dependents.size)
-  claim every id in ids { has_delayed(result, id, dependents[id]) }
-  claim are_delayed_from(dependents, result, 0)
+  claim every id in ids { has_delayed(has_work, result, id, dependents[id]) }
+  claim are_delayed_from(dependents, has_work, result, 0)
 
   var stage_of = Map<Size, Size>()
   for id in ids { stage_of[id] = 0 }
   for at, id in reverse ids {
     invariant are_keys_of(ids, stage_of) and are_in_range(stage_of, dependents.size)
-    invariant every done in at..ids.size { has_delayed(stage_of, ids[done], dependents[ids[done]]) }
-    invariant are_delayed_from(dependents, stage_of, ids.get(at) else dependents.size)
+    invariant every done in at..ids.size {
+      has_delayed(has_work, stage_of, ids[done], dependents[ids[done]])
+    }
+
+    invariant are_delayed_from(dependents, has_work, stage_of, ids.get(at) else dependents.size)
 
     delay_dependents(dependents, has_work, id, edit stage_of)
   }
@@ -198,13 +214,14 @@ fn delay_dependents(
   edit stage_of: Map<Size, Size>,
 ) {
   proved require points_earlier(dependents) and are_in_range(stage_of, dependents.size)
+  proved require has_work.size == dependents.size
   proved require stage_of.has(id) and every dependent in dependents[id] { stage_of.has(dependent) }
-  claim only_delayed(dependents, id, old stage_of, stage_of)
-  claim has_delayed(stage_of, id, dependents[id])
+  claim only_delayed(dependents, has_work, id, old stage_of, stage_of)
+  claim has_delayed(has_work, stage_of, id, dependents[id])
 
   next = stage_of[id] + Int(has_work[id])
   for dependent in dependents[id] {
-    invariant only_delayed(dependents, id, old stage_of, stage_of)
+    invariant only_delayed(dependents, has_work, id, old stage_of, stage_of)
 
     stage_of[dependent] = max(stage_of[dependent], next)
   }
@@ -213,12 +230,12 @@ fn delay_dependents(
 // Finds each id's stage. The ids include all their own dependencies.
 fn stages_of_needed(dependencies: [List<Size>], has_work: [Bool], ids: [Size]) -> Map<Size, Size> {
   proved require points_later(dependencies) and is_rising(ids)
-  proved require has_its_targets(dependencies, ids)
-  claim are_keys_of(ids, result) and are_earliest(dependencies, result)
+  proved require has_its_targets(dependencies, ids) and has_work.size == dependencies.size
+  claim are_keys_of(ids, result) and are_earliest(dependencies, has_work, result)
 
   var stage_of = Map<Size, Size>()
   for at, id in reverse ids {
-    invariant are_keys_of(ids[at..], stage_of) and are_earliest(dependencies, stage_of)
+    invariant are_keys_of(ids[at..], stage_of) and are_earliest(dependencies, has_work, stage_of)
     invariant every done, _ in stage_of {
       every dependency in dependencies[done] { stage_of.has(dependency) }
     }
@@ -226,7 +243,7 @@ fn stages_of_needed(dependencies: [List<Size>], has_work: [Bool], ids: [Size]) -
     var stage: Size = 0
     for seen, dependency in dependencies[id] {
       invariant stage < dependencies.size - id
-        and comes_right_after(stage, dependencies[id][..seen], stage_of)
+        and comes_right_after(stage, dependencies[id][..seen], has_work, stage_of)
 
       stage = max(stage, stage_of[dependency] + Int(has_work[dependency]))
     }
@@ -240,13 +257,13 @@ fn stages_of_needed(dependencies: [List<Size>], has_work: [Bool], ids: [Size]) -
 // Lists the ids that have work in each stage, keeping their order.
 fn group_by_stage(ids: [Size], has_work: [Bool], stage_of: Map<Size, Size>) -> List<List<Size>> {
   proved require is_rising(ids) and are_keys_of(ids, stage_of)
-  proved require every _, stage in stage_of { stage < 1 << 48 }
-  claim are_groups(stage_of, result)
+  proved require every id, stage in stage_of { id < has_work.size and stage < 1 << 48 }
+  claim are_groups(has_work, stage_of, result)
 
   var stages = List<List<Size>>()
   for at, id in ids {
-    invariant are_groups_so_far(stage_of, stages) and every done in ids[..at] {
-      stage_of[done] < stages.size and stages[stage_of[done]].has(done)
+    invariant are_groups_so_far(has_work, stage_of, stages) and every done in ids[..at] {
+      not has_work[done] or (stage_of[done] < stages.size and stages[stage_of[done]].has(done))
     }
 
     invariant every group in stages {

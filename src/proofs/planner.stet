@@ -12,18 +12,27 @@ proof fn does_no_harm<Node: Owned, K: Key + Owned>(
 
   require planner.is_right_plan(plan, kind, keys)
 
-  claim plan.is_safe_for(graph, keys)
-  claim if kind is :affected { plan.leaves_nothing_stale(graph) } else { plan.lacks_nothing(graph) }
+  claim planner.is_safe_plan(plan, keys)
+  claim if planner.leaves_nothing_out() { plan.is_safe_for(graph, keys) }
+  claim if planner.leaves_nothing_out() {
+    if kind is :affected { plan.leaves_nothing_stale(graph) } else { plan.lacks_nothing(graph) }
+  }
 
   prove every number, stage in plan.stages {
     every at, step in stage { plan.ids()[number][at] == step.id }
   }
 
   prove every id in 0..links.size {
-    plan.has(id) == any key in keys { planner.brings(kind, key, id) }
+    plan.has(id) == (planner.has_work(id) and any key in keys { planner.brings(kind, key, id) })
   }
 
   prove every id in 0..links.size { reaches(links, id, id) } by { reaches_itself(links, id) }
+  prove every id in 0..links.size {
+    every other in links[id] { reaches(links, id, other) }
+  } by {
+    reaches_successor(links, id, other)
+  }
+
   prove every key in keys {
     every id in 0..links.size {
       every other in links[id] {
@@ -35,7 +44,6 @@ proof fn does_no_harm<Node: Owned, K: Key + Owned>(
       }
     }
   } by {
-    reaches_successor(links, id, other)
     if graph.component_of(key) is some(start) {
       if reaches(links, other, start) { reaches_through(links, id, other, start) }
       if reaches(links, start, id) { reaches_through(links, start, id, other) }
