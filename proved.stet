@@ -73,6 +73,42 @@ pub fn needed_in_table(nodes: [Text], arrows: Map<Text, List<Text>>, keys: [Text
   Planned { plan: planner.needed_by(keys), graph: planner.graph }
 }
 
+// These compare the plan that's made with a list of no work to the whole one, made with no list.
+
+pub data Compared { graph: ComponentGraph<Text, Text>, plan: Plan<Text>, whole: Plan<Text> }
+
+pub fn affected_with_list(
+  graph: ComponentGraph<Text, Text>,
+  no_work: [Text],
+  keys: [Text],
+) -> Compared {
+  claim result.lacks_just(no_work) and result.keeps_causes()
+  claim never panics
+
+  planner = Planner(graph, no_work)
+  plain = Planner(graph)
+  plan = planner.affected_by(keys)
+  whole = plain.affected_by(keys)
+  proof scc.only_takes_away(planner, plan, plain, whole, :affected, keys)
+  Compared { graph, plan, whole }
+}
+
+pub fn needed_with_list(
+  graph: ComponentGraph<Text, Text>,
+  no_work: [Text],
+  keys: [Text],
+) -> Compared {
+  claim result.lacks_just(no_work) and result.keeps_causes()
+  claim never panics
+
+  planner = Planner(graph, no_work)
+  plain = Planner(graph)
+  plan = planner.needed_by(keys)
+  whole = plain.needed_by(keys)
+  proof scc.only_takes_away(planner, plan, plain, whole, :needed, keys)
+  Compared { graph, plan, whole }
+}
+
 fn linked_by_table(nodes: [Text], arrows: Map<Text, List<Text>>) -> ComponentGraph<Text, Text> {
   claim every id, component in result.components {
     every other: Size {
@@ -103,6 +139,27 @@ spec fn Planned.never_starts_early(self, arrows: Map<Text, List<Text>>) -> Bool 
     every step in stage {
       every later in number..@plan.stages.size {
         every other in @plan.stages[later] { not reads(@graph, arrows, step.id, other.id) }
+      }
+    }
+  }
+}
+
+// The plan has the steps of the whole one, less those that are in the list and have no loop.
+spec fn Compared.lacks_just(self, no_work: [Text]) -> Bool {
+  every id, component in @graph.components {
+    if component.cycle is none and any key in no_work { @graph.component_of(key) == id } {
+      not @plan.has(id)
+    } else {
+      @plan.has(id) == @whole.has(id)
+    }
+  }
+}
+
+spec fn Compared.keeps_causes(self) -> Bool {
+  every stage in @plan.stages {
+    every step in stage {
+      every others in @whole.stages {
+        every other in others { other.id != step.id or other.cause.value == step.cause.value }
       }
     }
   }

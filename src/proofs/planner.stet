@@ -1,5 +1,21 @@
-// Why a plan that follows the rules does none of the harms.
+// Why a plan that follows the rules does none of the harms, and why a list only takes steps away.
 part of scc
+
+proof fn has_just_the_work<Node: Owned, K: Key + Owned>(
+  planner: Planner<Node, K>,
+  plan: Plan<K>,
+  kind: Kind,
+  keys: [K],
+) {
+  require planner.is_right_plan(plan, kind, keys)
+  claim every number, stage in plan.stages {
+    every at, step in stage { plan.ids()[number][at] == step.id }
+  }
+
+  claim every id in 0..planner.graph.components.size {
+    plan.has(id) == (planner.has_work(id) and any key in keys { planner.brings(kind, key, id) })
+  }
+}
 
 proof fn does_no_harm<Node: Owned, K: Key + Owned>(
   planner: Planner<Node, K>,
@@ -18,14 +34,7 @@ proof fn does_no_harm<Node: Owned, K: Key + Owned>(
     if kind is :affected { plan.leaves_nothing_stale(graph) } else { plan.lacks_nothing(graph) }
   }
 
-  prove every number, stage in plan.stages {
-    every at, step in stage { plan.ids()[number][at] == step.id }
-  }
-
-  prove every id in 0..links.size {
-    plan.has(id) == (planner.has_work(id) and any key in keys { planner.brings(kind, key, id) })
-  }
-
+  has_just_the_work(planner, plan, kind, keys)
   prove every id in 0..links.size { reaches(links, id, id) } by { reaches_itself(links, id) }
   prove every id in 0..links.size {
     every other in links[id] { reaches(links, id, other) }
@@ -49,4 +58,37 @@ proof fn does_no_harm<Node: Owned, K: Key + Owned>(
       if reaches(links, start, id) { reaches_through(links, start, id, other) }
     }
   }
+}
+
+// What a key brings in depends only on the graph, and not on what has work.
+internal proof fn only_takes_away<Node: Owned, K: Key + Owned>(
+  planner: Planner<Node, K>,
+  plan: Plan<K>,
+  plain: Planner<Node, K>,
+  whole: Plan<K>,
+  kind: Kind,
+  keys: [K],
+) {
+  require identical(planner.graph, plain.graph), plain.leaves_nothing_out()
+  require planner.is_right_plan(plan, kind, keys), plain.is_right_plan(whole, kind, keys)
+
+  claim every id in 0..plain.graph.components.size {
+    plan.has(id) == (planner.has_work(id) and whole.has(id))
+  }
+
+  claim every stage in plan.stages {
+    every step in stage {
+      every others in whole.stages {
+        every other in others { other.id != step.id or other.cause.value == step.cause.value }
+      }
+    }
+  }
+
+  prove planner.links.dependencies == plain.links.dependencies
+  prove every key in keys {
+    every id: Size { planner.brings(kind, key, id) == plain.brings(kind, key, id) }
+  }
+
+  has_just_the_work(planner, plan, kind, keys)
+  has_just_the_work(plain, whole, kind, keys)
 }
