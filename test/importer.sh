@@ -60,6 +60,35 @@ fn first_holdup(imports: Map<Text, List<Text>>, changed: [Text]) -> Size? {
   none
 }
 
-fn main() { _ = first_holdup(Map(), ["log"]) }
+// With no list, a plan still has every key's component, and all that it affects.
+fn rebuild(graph: scc.ComponentGraph<Text, Text>, changed: [Text]) -> scc.Plan<Text> {
+  claim result.is_safe_for(graph, changed) and result.leaves_nothing_stale(graph)
+
+  plan_all(scc.Planner(graph), changed)
+}
+
+// A function that's handed its planner has to say that it relies on that.
+fn plan_all(planner: scc.Planner<Text, Text>, changed: [Text]) -> scc.Plan<Text> {
+  proved require planner.leaves_nothing_out()
+  claim result.is_safe_for(planner.graph, changed) and result.leaves_nothing_stale(planner.graph)
+
+  planner.affected_by(changed)
+}
+
+fn first_work(graph: scc.ComponentGraph<Text, Text>, no_work: [Text]) -> Size? {
+  claim if result is some(id) { id < graph.components.size }
+  claim never panics
+
+  plan = scc.Planner(graph, no_work).needed_by(["app"])
+  stage = try plan.stages.first()
+  stage.first()?.id
+}
+
+fn main() {
+  _ = first_holdup(Map(), ["log"])
+  graph = scc.find(["app"], _ => List<Text>())
+  _ = rebuild(graph, ["app"])
+  _ = first_work(graph, ["log"])
+}
 END
 stet prove
