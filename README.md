@@ -62,6 +62,21 @@ Work through the stages from first to last. The components in one stage can run 
 
 **If your edges mean "feeds",** the two kinds change places, and the stages run backward. `needed_by(changed)` has what a change affects, `affected_by(targets)` has what the targets need, and you work through them with `for stage in reverse plan.stages`. That's still a safe order, but each component is then in the latest stage that it can be, and not the earliest. `held_up_by` gives a loop that the component feeds, and not one that it waits for. To learn that, find the components with the edges turned around.
 
+### Leaving out what has no work
+A source or a header has nothing to run. Give the planner the keys of such nodes, and all its plans leave them out. With this line in place of the first one above:
+
+```stet
+planner = scc.Planner(graph, no_work: ["log", "orders"])
+```
+```text
+stage 0: rebuilding orders, customers because log changed
+   held up by loop 1
+stage 1: rebuilding app because log changed
+   held up by loop 1
+```
+
+`log` can still be asked about, and be a cause. `orders` stays, since a loop is never left out. The other steps move up, but each still waits for any work that it depends on by way of what's left out.
+
 ## The interface
 | | |
 |-|-|
@@ -73,10 +88,11 @@ Work through the stages from first to last. The components in one stage can run 
 | `component.successors` | The ids of the other components that it points to, each once. |
 | `component.cycle` | A shortest loop through its first member, or none for a lone node that doesn't point to itself. The last node points back to the first, which isn't repeated. It may leave members out. |
 | `scc.Planner(graph)` | Prepares a graph for plans, in linear time. It keeps the graph as `planner.graph`. If you go on using your own, it's given a copy. |
+| `scc.Planner(graph, no_work: keys)` | The same, but its plans leave out the components of those keys, unless they're cyclic. Repeats, and keys that the graph lacks, are ignored. After `find_by`, give keys and not nodes. |
 | `planner.affected_by(keys)` | Plans the components of those keys, and every component that leads to one of them. |
 | `planner.needed_by(keys)` | Plans the components of those keys, and every component that they lead to. |
 | `planner.held_up_by(id)` | The lowest id among the cyclic components that this one leads to, counting itself, or none. It's a fact of the whole graph, and takes constant time. The id has to be one of the graph's, or it panics. |
-| `plan.stages` | Lists of steps. Each component is in the earliest stage that comes after all the planned ones that it points to. No stage is empty, and each is in rising order of id. |
+| `plan.stages` | Lists of steps. Each component is in the earliest stage that comes after all the planned ones that it leads to. No stage is empty, and each is in rising order of id. |
 | `plan.unknown_keys` | The keys that the graph lacks, each once, in the order given. The rest are still planned. After `find_by`, give keys and not nodes, since your functions are never called again. |
 | `step.id` | The component to work on. |
 | `step.cause` | The first of your keys that would, alone, have brought it into the plan. It's a `Frozen`, so that steps can share a large key. It prints as the key, and `step.cause.value` is the key itself. |
@@ -87,7 +103,7 @@ Nodes are looked up in a hash map, and the rest of the work is linear. Nothing r
 
 Use nodes that are cheap to copy, such as ids or names, since `successors` returns one for each edge. A record that holds its own list of edges is copied, list and all, for every edge to it, which can turn a tenth of a second into minutes. If you want such records as nodes, wrap them with `Frozen.of`, and give `find_by` a small key.
 
-A plan's cost doesn't depend on the part of the graph that it leaves out. Apart from hash lookups and sorting the planned ids, its work is linear in the keys, the planned components and the links between those. A plan of two components takes about a microsecond, even if one is a total that reads a million amounts.
+A plan's cost doesn't depend on the part of the graph that isn't affected, or needed. Apart from hash lookups and sorting the planned ids, its work is linear in the keys, the planned components and the links between those. A plan of two components takes about a microsecond, even if one is a total that reads a million amounts. Components with no work count here as if they were planned, so a list makes a plan cost about the same.
 
 ## What's proved
 - Every listed node, and every successor, is in exactly one component, and `component_of` says which. No component is empty.
@@ -100,9 +116,10 @@ A plan's cost doesn't depend on the part of the graph that it leaves out. Apart 
 - Once the nodes have been numbered, finding the components, links and loops always ends.
 
 Of plans:
-- A plan has every component that's affected, or needed, once, and no other.
-- No component comes before, or alongside, a planned one that it points to. Each is in the earliest stage that allows. No stage is empty, and each is in rising order of id.
-- An affected plan has whatever points to a planned component, and a needed plan has whatever a planned component points to.
+- A component has no work exactly when its key is in the planner's list and it isn't cyclic.
+- A plan has every component that's affected, or needed, and has work, once, and no other. So it has just the steps that it would have had with no list, less those with no work, and each keeps its cause.
+- No component comes before, or alongside, a planned one that it leads to, even by way of those with no work. Each is in the earliest stage that allows. No stage is empty, and each is in rising order of id.
+- With no list, an affected plan has whatever points to a planned component, and a needed plan has whatever a planned component points to.
 - A step's cause is the first key that would, alone, have brought it in.
 - The unknown keys are just those that the graph lacks, each once, in the order given.
 - `held_up_by` gives the lowest id among the cyclic components that one leads to, counting itself, and none only if there aren't any.
@@ -114,14 +131,15 @@ Of plans:
 - Those calls have Ints and Texts as keys. A key of a recursive type can overflow the stack when it's compared, if it's nested millions of levels deep.
 - What's said of the result is about the calls that return one. Running out of memory isn't ruled out.
 - The claims on the result are on `find` and `find_by` in scc.stet. They're written in terms of `stands_for` in src/numbering.stet, and `is_right_for` in src/condensation.stet. Those on plans are in src/planner.stet, in terms of `are_stages` and `brings` in src/planning.stet, and `is_lowest_cyclic` in src/holdups.stet.
+- `is_safe_for`, `leaves_nothing_stale` and `lacks_nothing` are only promised of a planner that leaves nothing out. If your own proof uses them in a function that's handed its planner, add `proved require planner.leaves_nothing_out()`. `planner.is_safe_plan` holds with any list.
 
 ## What's only tested
 - That the work is linear. test/shapes.stet has twelve shapes, such as chains, hubs, many triangles and dense graphs, each with every node listed and with just an entry point. test/large_graphs.stet fails if one with a million nodes or edges takes 25 times as long as small ones of the same total size, and test/shapes.tests fails if the memory that's asked for grows faster than the graph. demo/main.tests asks the same of the demo's spreadsheet. A cheap step that's slow only on some other shape could pass both.
-- What a plan costs. test/large_plans.stet fails unless 10,000 small plans in a graph of a million nodes take less time than finding its components did. It also times whole plans, and `held_up_by` for every component, on the twelve shapes. test/shapes.tests fails if a small plan asks for more memory in a larger graph.
+- What a plan costs. test/large_plans.stet fails unless 10,000 small plans in a graph of a million nodes take less time than finding its components did. It also times whole plans, and `held_up_by` for every component, on the twelve shapes. test/large_no_work.stet fails if a list makes a plan of a million nodes take four times as long, on a chain or on a large group with no work. test/shapes.tests fails if a small plan asks for more memory in a larger graph.
 - That asking never calls your functions again, and that no plan changes a later one. A planner doesn't keep the functions, and its methods only read it.
 - That numbering your nodes ends, if they lead to finitely many.
 - That `successors` is called once for each node, and that the search stops at its first failure.
 - The order of a component's links, and that nodes which are already in topological order keep it.
-- That a program of yours can rely on these proofs. test/importer.sh tries one that has claims about a call of `find`, and two that say `must not panic`, one of which asks for plans.
+- That a program of yours can rely on these proofs. test/importer.sh tries one that has claims about a call of `find`, and two that say `must not panic`, one of which asks for plans, with a list and without.
 
 The tests also compare the answers with a slow model, on every graph of up to four nodes and on generated ones, and with Stet's `graph` library on larger ones.
