@@ -85,9 +85,6 @@ internal proof fn only_takes_away<Node: Owned, K: Key + Owned>(
   }
 
   prove planner.links.dependencies == plain.links.dependencies
-  prove every key in keys {
-    every id: Size { planner.brings(kind, key, id) == plain.brings(kind, key, id) }
-  }
 
   has_just_the_work(planner, plan, kind, keys)
   has_just_the_work(plain, whole, kind, keys)

@@ -174,6 +174,8 @@ proof fn leaves_no_gap(
       if starts[found[other]] is some(start) { reaches_through(dependencies, next, other, start) }
     } else {
       reaches_successor(dependencies, id, next)
+
+      // The start that needs `id` needs `next` too.
       if starts[found[id]] is some(start) { reaches_through(dependencies, start, id, next) }
     }
   }
