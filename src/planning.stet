@@ -8,7 +8,7 @@
 import ./causes { are_within, is_closed }
 import ./paths {
   has_edge, has_first_edge, has_reverse_of, is_graph, is_turned_around, points_later, reaches,
-  reaches_back, reaches_later, reaches_successor, reaches_through,
+  reaches_back, reaches_successor, reaches_through,
 }
 
 part proofs/planning
