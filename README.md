@@ -108,18 +108,19 @@ A plan's cost doesn't depend on the part of the graph that isn't affected, or ne
 ## What's proved
 - Every listed node, and every successor, is in exactly one component, and `component_of` says which. No component is empty.
 - The result has no node that the listed ones don't lead to.
-- The node that's kept for a key is the first that was met. Members are in the order that they were met: the listed ones, and then the others, breadth first.
+- Of nodes that share a key, the first that was met is kept. Only its edges count, in all of these rules.
+- Members are in the order that they were met: the listed ones, and then the others, breadth first.
 - Two nodes share a component exactly when each can reach the other.
 - A component lists just the others that it has an edge to, each once. They all come later, so the links have no cycle.
 - A component has a loop exactly when it has several members, or its one member points to itself. The loop follows real edges, and stays within the component. It starts at the first member, repeats no node, and is as short as any loop through that member.
 - `find` and `find_by` never panic or overflow the stack, unless a function that you gave them does. Nor does `component_of`.
-- Once the nodes have been numbered, finding the components, links and loops always ends.
+- Once your nodes and edges have been collected, finding the components, links and loops always ends.
 
 Of plans:
-- A component has no work exactly when its key is in the planner's list and it isn't cyclic.
+- A component has no work exactly when its key is in the `no_work` list and it isn't cyclic.
 - A plan has every component that's affected, or needed, and has work, once, and no other. So it has just the steps that it would have had with no list, less those with no work, and each keeps its cause.
-- No component comes before, or alongside, a planned one that it leads to, even by way of those with no work. Each is in the earliest stage that allows. No stage is empty, and each is in rising order of id.
-- With no list, an affected plan has whatever points to a planned component, and a needed plan has whatever a planned component points to.
+- A step comes in a later stage than every step that it depends on, even by way of components with no work. It's in the earliest such stage. No stage is empty, and each is in rising order of id.
+- With no list, `affected_by` includes everything that depends on one of its steps, and `needed_by` includes everything that one of its steps depends on.
 - A step's cause is the first key that would, alone, have brought it in.
 - The unknown keys are just those that the graph lacks, each once, in the order given.
 - `held_up_by` gives the lowest id among the cyclic components that one leads to, counting itself, and none only if there aren't any.
@@ -127,17 +128,17 @@ Of plans:
 
 ## Where the proofs stop
 - They take the functions that you pass to have no effects, though `successors` may fail. One that reads files runs the same code, but isn't covered.
-- Generic code is proved for the types and closures that it's given. So proved.stet gives it any table of edges between Texts, any table of edges and keys for Ints, and any table that fails on a node that it lacks. `never panics` is claimed of those three calls. Plans are proved for the kinds of key in this package, which include Texts and Ints, and proved.stet says what they mean for any table of edges between Texts.
-- Those calls have Ints and Texts as keys. A key of a recursive type can overflow the stack when it's compared, if it's nested millions of levels deep.
+- Stet proves generic code only for the types and functions that it's given. Here those are graphs read from any table of edges, with Texts or Ints as nodes and keys (see proved.stet). Other types run the same code. To have it proved for yours, put a claim on your own function that calls the package.
+- A key of a recursive type can overflow the stack when it's compared, if it's nested millions of levels deep.
 - What's said of the result is about the calls that return one. Running out of memory isn't ruled out.
 - The claims on the result are on `find` and `find_by` in scc.stet. They're written in terms of `stands_for` in src/numbering.stet, and `is_right_for` in src/condensation.stet. Those on plans are in src/planner.stet, in terms of `are_stages` and `brings` in src/planning.stet, and `is_lowest_cyclic` in src/holdups.stet.
-- `is_safe_for`, `leaves_nothing_stale` and `lacks_nothing` are only promised of a planner that leaves nothing out. If your own proof uses them in a function that's handed its planner, add `proved require planner.leaves_nothing_out()`. `planner.is_safe_plan` holds with any list.
+- A function of yours that's handed a planner can't assume that it has no `no_work` list. If its proof needs that, add `proved require planner.leaves_nothing_out()`. It does if it claims `is_safe_for`, `leaves_nothing_stale` or `lacks_nothing`, or if it's under `must not panic` and counts on a known key's plan having a step. `planner.is_safe_plan` holds with any list.
 
 ## What's only tested
 - That the work is linear. test/shapes.stet has twelve shapes, such as chains, hubs, many triangles and dense graphs, each with every node listed and with just an entry point. test/large_graphs.stet fails if one with a million nodes or edges takes 25 times as long as small ones of the same total size, and test/shapes.tests fails if the memory that's asked for grows faster than the graph. demo/main.tests asks the same of the demo's spreadsheet. A cheap step that's slow only on some other shape could pass both.
 - What a plan costs. test/large_plans.stet fails unless 10,000 small plans in a graph of a million nodes take less time than finding its components did. It also times whole plans, and `held_up_by` for every component, on the twelve shapes. test/large_no_work.stet fails if a list makes a plan of a million nodes take four times as long, on a chain or on a large group with no work. test/shapes.tests fails if a small plan asks for more memory in a larger graph.
 - That asking never calls your functions again, and that no plan changes a later one. A planner doesn't keep the functions, and its methods only read it.
-- That numbering your nodes ends, if they lead to finitely many.
+- That collecting your nodes and edges ends, if there are finitely many.
 - That `successors` is called once for each node, and that the search stops at its first failure.
 - The order of a component's links, and that nodes which are already in topological order keep it.
 - That a program of yours can rely on these proofs. test/importer.sh tries one that has claims about a call of `find`, and two that say `must not panic`, one of which asks for plans, with a list and without.
