@@ -80,6 +80,33 @@ pub fn find_by<Node: Copy + Owned, K: Key + Owned, E>(
   }
 }
 
+// The most nodes that a search may meet, listed or not. Those with equal keys count once.
+pub type NodeLimit = Int where it >= 0
+
+// A search met more nodes than its limit. `node` is the first one over it, in the order met: the
+// listed nodes, and then the others, breadth first.
+pub data TooManyNodes<Node: Owned> { node: Node, limit: NodeLimit }
+
+// `find`, with a limit on nodes. See `find_by_limited`.
+pub fn find_limited<Node: Key + Copy + Owned, E>(
+  nodes: [Node],
+  successors: fn(Node) -> List<Node> fails E,
+  limit: NodeLimit,
+) -> ComponentGraph<Node, Node> fails E | TooManyNodes<Node> {
+  find_by_limited(nodes, node => node, successors, limit)
+}
+
+// `find_by`, with a limit on nodes. The limit isn't applied yet.
+pub fn find_by_limited<Node: Copy + Owned, K: Key + Owned, E>(
+  nodes: [Node],
+  key_of: fn(Node) -> K,
+  successors: fn(Node) -> List<Node> fails E,
+  limit: NodeLimit,
+) -> ComponentGraph<Node, K> fails E | TooManyNodes<Node> {
+  _ = limit
+  find_by(nodes, key_of, successors)
+}
+
 // Replaces the numbers of a component's nodes with the nodes themselves.
 fn with_nodes<Node: Copy + Owned>(component: Component<Size>, nodes: [Node]) -> Component<Node> {
   proved require every number in component.members { number < nodes.size }
