@@ -4,7 +4,7 @@
 //
 // `never panics` is claimed here, and not on `find` and `find_by`, because it covers the closures
 // too. There it would be false for a user whose `successors` may panic, as the demo's may.
-import ./scc { ComponentGraph, Plan, Planner }
+import ./scc { ComponentGraph, NodeLimit, Plan, Planner, TooManyNodes }
 
 pub fn find_in_table(nodes: [Text], arrows: Map<Text, List<Text>>) -> ComponentGraph<Text, Text> {
   claim every node in nodes { result.component_of(node) is not none }
@@ -39,6 +39,78 @@ pub fn find_in_partial_table(
   claim never panics
 
   scc.find(nodes, node => arrows.get(node) else fail NotInTable { node })
+}
+
+// The same three, with a limit on nodes.
+
+pub fn find_limited_in_table(
+  nodes: [Text],
+  arrows: Map<Text, List<Text>>,
+  limit: NodeLimit,
+) -> ComponentGraph<Text, Text> {
+  claim if succeeds {
+    every node in nodes { result.component_of(node) is not none }
+  }
+
+  claim never panics
+
+  scc.find_limited(nodes, node => arrows.get(node) else [], limit)
+}
+
+pub fn find_limited_by_table(
+  nodes: [Int],
+  keys: Map<Int, Int>,
+  arrows: Map<Int, List<Int>>,
+  limit: NodeLimit,
+) -> ComponentGraph<Int, Int> {
+  claim if succeeds {
+    every node in nodes { result.component_of(keys.get(node) else node) is not none }
+  }
+
+  claim never panics
+
+  scc.find_by_limited(
+    nodes,
+    node => keys.get(node) else node,
+    node => arrows.get(node) else [],
+    limit,
+  )
+}
+
+pub fn find_limited_in_partial_table(
+  nodes: [Int],
+  arrows: Map<Int, List<Int>>,
+  limit: NodeLimit,
+) -> ComponentGraph<Int, Int> {
+  claim if fails NotInTable { node } { not arrows.has(node) }
+  claim never panics
+
+  scc.find_limited(nodes, node => arrows.get(node) else fail NotInTable { node }, limit)
+}
+
+// Counts the calls of `successors`, however the search ends.
+pub fn count_asked(
+  nodes: [Int],
+  keys: Map<Int, Int>,
+  arrows: Map<Int, List<Int>>,
+  limit: NodeLimit,
+) -> Int {
+  claim result <= limit
+
+  var asked = 0
+  _ = scc.find_by_limited(
+    nodes,
+    node => keys.get(node) else node,
+    node => {
+      asked += 1
+      arrows.get(node) else fail NotInTable { node }
+    },
+    limit,
+  ) catch _ {
+    return asked
+  }
+
+  asked
 }
 
 // These say in terms of the user's own nodes and edges that a plan does no harm.

@@ -93,16 +93,33 @@ pub fn find_limited<Node: Key + Copy + Owned, E>(
   successors: fn(Node) -> List<Node> fails E,
   limit: NodeLimit,
 ) -> ComponentGraph<Node, Node> fails E | TooManyNodes<Node> {
+  claim if succeeds { result.is_right_for(nodes, node => node, successors) }
+  claim if succeeds { result.is_safe_order(node => node, successors) }
+  claim if succeeds { result.nodes_met().size <= limit }
+
   find_by_limited(nodes, node => node, successors, limit)
 }
 
-// `find_by`, with a limit on nodes. The limit isn't applied yet.
+// `find_by`, for a graph that may be too large, or endless. Within the limit, it gives the same
+// result. Once it meets a node over the limit, it asks for no more successors, and fails with that
+// node.
 pub fn find_by_limited<Node: Copy + Owned, K: Key + Owned, E>(
   nodes: [Node],
   key_of: fn(Node) -> K,
   successors: fn(Node) -> List<Node> fails E,
   limit: NodeLimit,
 ) -> ComponentGraph<Node, K> fails E | TooManyNodes<Node> {
+  claim if succeeds { result.is_right_for(nodes, key_of, successors) }
+  claim if succeeds { result.is_safe_order(key_of, successors) }
+  claim if succeeds { result.nodes_met().size <= limit }
+  claim if find_by(nodes, key_of, successors) returns whole {
+    if whole.nodes_met().size <= limit {
+      succeeds and result.is_same_answer(whole)
+    } else {
+      fails TooManyNodes { node, .. } and identical(node, whole.nodes_met()[limit])
+    }
+  }
+
   _ = limit
   find_by(nodes, key_of, successors)
 }
@@ -166,6 +183,15 @@ pub spec fn ComponentGraph.is_safe_order<Node: Owned, K: Key + Owned, E>(
         }
     }
   }
+}
+
+// One node for each key, in the order that they were met.
+pub spec fn ComponentGraph.nodes_met(self) -> [Node] { @numbered.nodes }
+
+// Nothing that a user can read or ask tells the two apart.
+pub spec fn ComponentGraph.is_same_answer(self, other: ComponentGraph<Node, K>) -> Bool {
+  identical(@components, other.components)
+    and every key: K { @component_of(key) == other.component_of(key) }
 }
 
 spec fn has_nodes_of<Node: Owned>(

@@ -1,6 +1,6 @@
 import graph as reference
 import random
-import ./src/model { Sketch }
+import ./src/model { Ending, Search, Sketch }
 
 test "any choice of first nodes gives the components that they reach" (
   sketch: Sketch,
@@ -82,6 +82,44 @@ fn check_against_model(edges: [List<Size>], listed: [Size], keys: [Int]) {
     cycle = component.cycle else continue
     expect cycle[0] == first
     for at, from in cycle { expect merged[from].has(cycle[(at + 1) % cycle.size]) }
+  }
+}
+
+data Unreadable { node: Size }
+
+test "with any limit, a search asks and ends as the model says" (seed: u64) {
+  var rng = random.new(seed)
+  edges = List.filled_by(24, _ => List.filled_by(rng.below(4), _ => Size(rng.below(24))))
+  listed = List.filled_by(rng.below(6), _ => Size(rng.below(24)))
+  unreadable = List.filled_by(rng.below(3), _ => Size(rng.below(24)))
+  key_count = 12 + rng.below(13)
+  keys = List.filled_by(24, node => node % key_count)
+  whole = find_by(listed, node => keys[node], node => edges[node])
+  for limit in 0..=25 {
+    var asked = List<Size>()
+    ending: Ending = {
+      graph = find_by_limited(
+        listed,
+        node => keys[node],
+        node => {
+          asked.push(node)
+          if unreadable.has(node) { fail Unreadable { node } }
+          edges[node]
+        },
+        limit,
+      )
+
+      expect graph.components == whole.components
+      expect keys.all(key => graph.component_of(key) == whole.component_of(key))
+      :found
+    } catch problem {
+      match problem {
+        TooManyNodes(refusal) => :refused(refusal.node)
+        Unreadable(own) => :unreadable(own.node)
+      }
+    }
+
+    expect Search { asked, ending } == model.limited_search(edges, listed, keys, unreadable, limit)
   }
 }
 

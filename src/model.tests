@@ -75,6 +75,33 @@ pub fn breadth_first(edges: [List<Size>], listed: [Size], keys: [Int]) -> List<S
   met
 }
 
+pub type Ending = found | refused(Size) | unreadable(Size)
+pub data Search { asked: List<Size>, ending: Ending }
+
+// How a search with a limit ends, if asking about any of the `unreadable` nodes fails. It meets one
+// node at a time, and only asks about the next when it has none left to meet.
+pub fn limited_search(
+  edges: [List<Size>],
+  listed: [Size],
+  keys: [Int],
+  unreadable: [Size],
+  limit: Int,
+) -> Search {
+  var met = List<Size>(), asked = List<Size>(), ahead = copy listed
+  loop {
+    for node in ahead {
+      if met.any(earlier => keys[earlier] == keys[node]) { continue }
+      if met.size == limit { return Search { asked, ending: :refused(node) } }
+      met.push(node)
+    }
+
+    next = met.get(asked.size) else return Search { asked, ending: :found }
+    asked.push(next)
+    if unreadable.has(next) { return Search { asked, ending: :unreadable(next) } }
+    ahead = edges[next]
+  }
+}
+
 // Puts the planned nodes of an acyclic graph in stages. Each round takes all those that point to
 // nothing that's still waiting.
 pub fn stages(edges: [List<Size>], planned: [Size]) -> List<List<Size>> {
