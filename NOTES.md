@@ -30,8 +30,16 @@ For plans, an edge means "depends on". The components that some keys *affect* ar
 21. A plan has just the steps that it would have had with no list, less those with no work, and each keeps its cause. So a key with no work can be asked about, can be a cause, and isn't unknown.
 22. The list's keys are compared as they were when the components were found. Their order doesn't matter. Repeats, and keys that the graph lacks, are ignored. An empty list is the same as none.
 
+A search may have a limit on nodes, of zero or more. It *meets* the listed nodes, and then the others, breadth first. Those with equal keys count once.
+
+23. With a limit, a search is refused exactly when it meets more nodes than that. The refusal has the first node over the limit, and no partial result, and can be told from the caller's own failure.
+24. It never asks for the successors of more nodes than the limit, or of any once it has met a node over it. A failure of the caller's that comes earlier is passed on.
+25. A search that succeeds gives the same answer with a limit as without, so all the rules above hold of it.
+26. Programs that give no limit build, prove and run as they did before there were limits, and are no slower.
+
 ## Other rules
-- An endless graph has no limit. It uses up memory unless `successors` fails.
+- A negative limit is the caller's mistake, and panics.
+- A search that's refused still takes the keys of the rest of the list in which it met the node over the limit.
 - A component's members are in the order that they were met: the listed nodes first, and then the others, breadth first.
 - A component's links are in the order of its members, and then of their edges.
 - If every node is listed, and no edge leads to an earlier one, the components keep the nodes' order.

@@ -10,10 +10,12 @@ pub module
 import ./src/condensation { Condensation }
 import ./src/holdups
 import ./src/numbering { NumberedGraph }
-import ./src/paths { has_edge, reaches, reaches_itself, reaches_successor, reaches_through }
+import ./src/paths {
+  has_edge, is_graph, reaches, reaches_itself, reaches_successor, reaches_through,
+}
 import ./src/planning { Kind, Links, Schedule }
 
-part src/planner, src/proofs/planner
+part src/planner, src/proofs/planner, src/proofs/safe_order
 
 pub type Component<Node> = condensation.Component<Node>
 
@@ -67,17 +69,11 @@ pub fn find_by<Node: Copy + Owned, K: Key + Owned, E>(
   successors: fn(Node) -> List<Node> fails E,
 ) -> ComponentGraph<Node, K> fails E {
   claim if succeeds { result.is_right_for(nodes, key_of, successors) }
-  claim if succeeds { result.is_safe_order(key_of, successors) }
-
-  graph = numbering.number_graph(nodes, key_of, successors)
-  condensed = condensation.condense(graph.edges)
-  ComponentGraph {
-    components: condensed.components.map(component => with_nodes(component, graph.nodes)),
-    numbers: graph.numbers,
-    component_by_number: condensed.component_of,
-    numbered: proof_only(graph),
-    condensed: proof_only(condensed),
+  claim if succeeds { result.is_safe_order(key_of, successors) } by {
+    right_order_is_safe(result, nodes, key_of, successors)
   }
+
+  with_components(numbering.number_graph(nodes, key_of, successors, limit: none))
 }
 
 // The most nodes that a search may meet, listed or not. Those with equal keys count once.
@@ -110,7 +106,10 @@ pub fn find_by_limited<Node: Copy + Owned, K: Key + Owned, E>(
   limit: NodeLimit,
 ) -> ComponentGraph<Node, K> fails E | TooManyNodes<Node> {
   claim if succeeds { result.is_right_for(nodes, key_of, successors) }
-  claim if succeeds { result.is_safe_order(key_of, successors) }
+  claim if succeeds { result.is_safe_order(key_of, successors) } by {
+    right_order_is_safe(result, nodes, key_of, successors)
+  }
+
   claim if succeeds { result.nodes_met().size <= limit }
   claim if find_by(nodes, key_of, successors) returns whole {
     if whole.nodes_met().size <= limit {
@@ -120,8 +119,30 @@ pub fn find_by_limited<Node: Copy + Owned, K: Key + Owned, E>(
     }
   }
 
-  _ = limit
-  find_by(nodes, key_of, successors)
+  proof if find_by(nodes, key_of, successors) returns whole {
+    numbering.every_search_agrees(whole.numbered, nodes, key_of, successors)
+  }
+
+  graph = numbering.number_graph(nodes, key_of, successors, limit)
+  if graph.nodes.get(limit) is some(node) { fail TooManyNodes { node, limit } }
+  with_components(graph)
+}
+
+fn with_components<Node: Copy + Owned, K: Key + Owned>(
+  take graph: NumberedGraph<Node, K>,
+) -> ComponentGraph<Node, K> {
+  proved require is_graph(graph.edges) and graph.edges.size == graph.nodes.size
+  proved require every _, number in graph.numbers { number < graph.nodes.size }
+  claim identical(result.numbered, old graph) and result.is_condensed()
+
+  condensed = condensation.condense(graph.edges)
+  ComponentGraph {
+    components: condensed.components.map(component => with_nodes(component, graph.nodes)),
+    numbers: graph.numbers,
+    component_by_number: condensed.component_of,
+    numbered: proof_only(graph),
+    condensed: proof_only(condensed),
+  }
 }
 
 // Replaces the numbers of a component's nodes with the nodes themselves.
@@ -151,8 +172,11 @@ pub spec fn ComponentGraph.is_right_for<Node: Owned, K: Key + Owned, E>(
   key_of: fn(Node) -> K,
   successors: fn(Node) -> List<Node> fails E,
 ) -> Bool {
-  @numbered.stands_for(listed, key_of, successors)
-    and @condensed.is_right_for(@numbered.edges)
+  @numbered.stands_for(listed, key_of, successors) and @is_condensed()
+}
+
+spec fn ComponentGraph.is_condensed(self) -> Bool {
+  @condensed.is_right_for(@numbered.edges)
     and @components.size == @condensed.components.size
     and (every id, component in @components {
       has_nodes_of(component, @condensed.components[id], @numbered.nodes)

@@ -1,7 +1,7 @@
 // Numbers the user's nodes from 0, so that the rest of the package can work with lists alone.
 import ./paths { has_edge, is_graph, reaches, reaches_itself, reaches_successor, reaches_through }
 
-part proofs/numbering
+part proofs/limits, proofs/numbering
 
 pub data NumberedGraph<Node: Owned, K: Key + Owned> {
   nodes: List<Node>,
@@ -25,6 +25,22 @@ pub spec fn NumberedGraph.stands_for<Node: Owned, K: Key + Owned, E>(
     and are_numbers_of(@roots, listed, @numbers, key_of)
     and (every number in 0..@nodes.size { is_reached_from(@edges, @roots, number) })
     and @edges.size == @nodes.size
+    and (every from, row in @edges {
+      successors(@nodes[from]) returns batch and are_numbers_of(row, batch, @numbers, key_of)
+    })
+    and are_in_order_met(@nodes, @roots, @edges, listed, successors)
+}
+
+// It has the nodes that a search has met once it has asked about the first `@edges.size` of them.
+pub spec fn NumberedGraph.is_start_of<Node: Owned, K: Key + Owned, E>(
+  self,
+  listed: [Node],
+  key_of: fn(Node) -> K,
+  successors: fn(Node) -> List<Node> fails E,
+) -> Bool {
+  are_numbered(@nodes, @numbers, key_of)
+    and are_numbers_of(@roots, listed, @numbers, key_of)
+    and @edges.size <= @nodes.size
     and (every from, row in @edges {
       successors(@nodes[from]) returns batch and are_numbers_of(row, batch, @numbers, key_of)
     })
@@ -90,12 +106,16 @@ spec fn are_numbers_of<Node: Owned, K: Key + Owned>(
 }
 
 // Numbers the listed nodes in order, and then any others that they lead to, breadth first.
+//
+// It stops asking for successors once it has more than `limit` nodes. The result is then only the
+// start of the graph, and lacks the edges of its later nodes.
 pub fn number_graph<Node: Copy + Owned, K: Key + Owned, E>(
   listed: [Node],
   key_of: fn(Node) -> K,
   successors: fn(Node) -> List<Node> fails E,
+  limit: Int?,
 ) -> NumberedGraph<Node, K> fails E {
-  claim if succeeds {
+  claim if succeeds and is_within(result.nodes.size, limit) {
     is_graph(result.edges) and result.edges.size == result.nodes.size
   }
 
@@ -103,11 +123,24 @@ pub fn number_graph<Node: Copy + Owned, K: Key + Owned, E>(
     every _, known in result.numbers { known < result.nodes.size }
   }
 
-  claim if succeeds { result.stands_for(listed, key_of, successors) }
+  claim if succeeds { result.is_start_of(listed, key_of, successors) }
+  claim if succeeds and is_within(result.nodes.size, limit) {
+    result.stands_for(listed, key_of, successors)
+  }
+
+  // It only fails by asking about a node that it met while it was still within the limit.
+  claim if fails {
+    any start: NumberedGraph<Node, K> {
+      start.is_start_of(listed, key_of, successors)
+        and is_within(start.nodes.size, limit)
+        and start.edges.size < start.nodes.size
+        and successors(start.nodes[start.edges.size]) fails
+    }
+  }
 
   var nodes = List<Node>(), numbers = Map<K, Size>(), edges = List<List<Size>>()
   roots = number_all(listed, key_of, edit nodes, edit numbers)
-  while edges.size < nodes.size {
+  while edges.size < nodes.size and is_within(nodes.size, limit) {
     invariant every from, row in edges {
       successors(nodes[from]) returns batch and are_numbers_of(row, batch, numbers, key_of)
     }
@@ -116,16 +149,20 @@ pub fn number_graph<Node: Copy + Owned, K: Key + Owned, E>(
     invariant are_led_to(edges, roots, nodes.size)
     invariant are_in_order_met(nodes, roots, edges, listed, successors)
 
+    spec so_far = NumberedGraph { nodes, numbers, edges, roots: proof_only(roots) }
+    prove so_far.is_start_of(listed, key_of, successors)
     targets = successors(nodes[edges.size])
     edges.push(number_all(targets, key_of, edit nodes, edit numbers))
   }
 
-  prove every number in 0..nodes.size { is_reached_from(edges, roots, number) } by {
+  prove every number in 0..edges.size { is_reached_from(edges, roots, number) } by {
     leads_back_to_root(edges, roots, number)
   }
 
   NumberedGraph { nodes, numbers, edges, roots: proof_only(roots) }
 }
+
+fn is_within(count: Int, limit: Int?) -> Bool { limit is not some(most) or count <= most }
 
 // Returns the number of each node in a batch. One whose key is new gets the next number.
 fn number_all<Node: Copy + Owned, K: Key + Owned>(
