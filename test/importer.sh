@@ -92,3 +92,20 @@ fn main() {
 }
 END
 stet prove
+
+# And for a search with a limit, whose refusal is its only failure.
+cat > src/main.stet <<'END'
+must not panic
+
+import graphs/scc
+
+fn component_of_app(imports: Map<Text, List<Text>>, limit: scc.NodeLimit) -> Size? {
+  claim if succeeds { result is not none }
+  claim never panics
+
+  scc.find_limited(["app"], file => imports.get(file) else [], limit).component_of("app")
+}
+
+fn main() fails nothing { _ = component_of_app(Map(), 10) catch scc.TooManyNodes(_) { none } }
+END
+stet prove
