@@ -23,8 +23,12 @@ build_statements() {
 }
 
 planning='Planning the work after a change'
-block "$planning" stet | sed 's/affected_by(\[[^]]*\])/affected_by(["Log", "log"])/' | build_statements
-./example > printed
+
+# Here the example of planning is asked about its arguments.
+block "$planning" stet |
+  sed 's/affected_by(\[[^]]*\])/affected_by(Env.args().map(arg => "{arg}"))/' | build_statements
+
+./example Log log > printed
 diff - printed <<'END'
 unknown file: Log
 stage 0: rebuilding log because log changed
@@ -33,3 +37,13 @@ stage 1: rebuilding orders, customers because log changed
 stage 2: rebuilding app because log changed
    held up by loop 1
 END
+
+# Whatever it's asked, it reports each unknown key once, in order, and works through the rest.
+keys='log orders Log mail'
+for a in $keys; do for b in $keys; do for c in $keys; do
+  known=$(printf '%s\n' $a $b $c | awk '/^(log|orders)$/')
+  printf '%s\n' $a $b $c | awk '/^(Log|mail)$/ && !seen[$0]++ { print "unknown file: " $0 }' > expected
+  ./example $known >> expected
+  ./example $a $b $c > printed
+  diff expected printed || { echo "asked about $a, $b and $c"; exit 1; }
+done; done; done
