@@ -37,6 +37,10 @@ A search may have a limit on nodes, of zero or more. It *meets* the listed nodes
 25. A search that succeeds gives the same answer with a limit as without, so all the rules above hold of it.
 26. Programs that give no limit build, prove and run as they did before there were limits, and are no slower.
 
+Users copy the examples.
+
+27. An example that plans for a user's keys reports each unknown one, and still works through the rest.
+
 ## Other rules
 - A negative limit is the caller's mistake, and panics.
 - A search that's refused still takes the keys of the rest of the list in which it met the node over the limit.

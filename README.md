@@ -42,7 +42,9 @@ Read an edge as "depends on". Make a `Planner` once for each graph, and then ask
 
 ```stet
 planner = scc.Planner(graph)
-for number, stage in planner.affected_by(["log"]).stages {
+plan = planner.affected_by(["Log", "log"])
+for key in plan.unknown_keys { Console.print("unknown file: {key}") }
+for number, stage in plan.stages {
   for step in stage {
     files = planner.graph.components[step.id].members.join(", ")
     Console.print("stage {number}: rebuilding {files} because {step.cause} changed")
@@ -51,12 +53,15 @@ for number, stage in planner.affected_by(["log"]).stages {
 }
 ```
 ```text
+unknown file: Log
 stage 0: rebuilding log because log changed
 stage 1: rebuilding orders, customers because log changed
    held up by loop 1
 stage 2: rebuilding app because log changed
    held up by loop 1
 ```
+
+Always report `unknown_keys`, since a key that the graph lacks plans no work, and a misspelled change would leave things stale without a word. After `find_by`, ask with keys and not nodes: if names are compared in lower case, that's `lib`, and not `Lib`.
 
 Work through the stages from first to last. The components in one stage can run side by side, and a cyclic one is a single piece of work. To build a few targets, ask for `needed_by(["orders"])`. demo/main.stet recalculates a spreadsheet after an edit, and shows its circular errors.
 
@@ -69,6 +74,7 @@ A source or a header has nothing to run. Give the planner the keys of such nodes
 planner = scc.Planner(graph, no_work: ["log", "orders"])
 ```
 ```text
+unknown file: Log
 stage 0: rebuilding orders, customers because log changed
    held up by loop 1
 stage 1: rebuilding app because log changed

@@ -16,13 +16,32 @@ block() {
     awk -v start="\`\`\`$2" 'inside && /^```/ { exit } inside; $0 == start { inside = 1 }'
 }
 
-# Builds the statements on standard input as ./example. They can use the first example's `graph`.
-build_statements() {
-  { block scc stet | sed '/^  graph = /q'; sed 's,^,  ,'; echo '}'; } > src/main.stet
+# Builds standard input as ./example.
+build_program() {
+  cat > src/main.stet
   stet build src/main.stet --dev -o example
 }
 
+# The same, for statements that may use the first example's `graph`.
+build_statements() {
+  { block scc stet | sed '/^  graph = /q'; sed 's,^,  ,'; echo '}'; } | build_program
+}
+
+prints_as_shown() {
+  ./example > printed
+  block "$1" text | diff - printed
+}
+
 planning='Planning the work after a change'
+no_work='Leaving out what has no work'
+
+# Each example prints what's shown below it.
+block scc stet | build_program
+prints_as_shown scc
+block "$planning" stet | build_statements
+prints_as_shown "$planning"
+{ block "$no_work" stet; block "$planning" stet | sed 1d; } | build_statements
+prints_as_shown "$no_work"
 
 # Here the example of planning is asked about its arguments.
 block "$planning" stet |
