@@ -22,6 +22,48 @@ test "the demo explains the circular import, and calculates each cell after thos
   ]
 }
 
+// Nothing lists discount.
+const with_blank: List<Cell> = [
+  Cell { name: "total", reads: ["price", "discount"] },
+  Cell { name: "price", amount: 100 },
+]
+
+test "a blank cell is calculated before the cell that reads it" {
+  lines = printed_order(with_blank)
+  expect lines[..2].sorted() == ["calculate: discount", "calculate: price"]
+  expect lines[2..] == ["calculate: total"]
+}
+
+test "a blank cell counts as 0, and can be edited" {
+  var sheet = Sheet(with_blank)
+  expect sheet.values["total"] == 100
+  expect sheet.printed_edit("discount", 5) == [
+    "stage 1, since discount changed: discount = 5",
+    "stage 2, since discount changed: total = 105",
+  ]
+
+  expect sheet.printed_edit("Price", 7) == ["unknown cell: Price"]
+  expect sheet.values["total"] == 105
+}
+
+test "an edit of a misspelled name is reported" {
+  var sheet = Sheet([Cell { name: "rate", amount: 5 }])
+  expect sheet.printed_edit("Rate", 7) == ["unknown cell: Rate"]
+  expect sheet.values["rate"] == 5
+}
+
+fn printed_order(cells: [Cell]) -> List<Text> {
+  var stdout = FakeStdout.new()
+  with Console = edit stdout { order_recalculation(cells) }
+  stdout.out.utf8_lossy().lines().map(line => "{line}")
+}
+
+fn Sheet.printed_edit(edit self, name: Text, amount: Int) -> List<Text> {
+  var stdout = FakeStdout.new()
+  with Console = edit stdout { @set_amount(name, amount) }
+  stdout.out.utf8_lossy().lines().map(line => "{line}")
+}
+
 test "after any edits, a sheet has the values that a new one would" (seed: u64) {
   var rng = random.new(seed)
   edges = model.mostly_acyclic(edit rng)
