@@ -80,6 +80,84 @@ test "after any edits, a sheet has the values that a new one would" (seed: u64) 
   }
 }
 
+// A slow model of a sheet that leaves some of its cells out. Those have no edges, and start at 0.
+type SparseSheet { edges: List<List<Size>>, listed: List<Size>, amounts: List<Int> }
+
+fn SparseSheet.draw(edit rng: random.Rng) -> SparseSheet {
+  var edges = model.mostly_acyclic(edit rng), listed = List<Size>()
+  var amounts = List.filled(edges.size, 0)
+  for node in 0..edges.size {
+    if rng.below(3) == 0 {
+      edges[node].clear()
+    } else {
+      listed.push(node)
+      amounts[node] = rng.below(1000)
+    }
+  }
+
+  SparseSheet { edges, listed, amounts }
+}
+
+fn SparseSheet.cells(self) -> List<Cell> {
+  @listed.map(node => {
+    Cell { name: "A{node}", reads: @edges[node].map(target => "A{target}"), amount: @amounts[node] }
+  })
+}
+
+// The cells that are listed or read.
+fn SparseSheet.known(self) -> List<Size> { Set.of(@listed + @edges.flat_map(row => row)).keys() }
+
+fn SparseSheet.values(self) -> Map<Text, Int> {
+  on_loops = @listed.filter(node => @edges[node].any(next => model.leads_to(@edges, next, node)))
+  clear = @known().filter(node => not on_loops.any(other => model.leads_to(@edges, node, other)))
+  Map.of(clear, node => ("A{node}", @value(node)))
+}
+
+fn SparseSheet.value(self, node: Size) -> Int {
+  @amounts[node] + @edges[node].sum(target => @value(target))
+}
+
+test "whichever cells are blank, each is ordered once, and never before one that it reads" (
+  seed: u64,
+) {
+  var rng = random.new(seed)
+  sparse = SparseSheet.draw(edit rng)
+  lines = printed_order(sparse.cells())
+  var line_of = Map<Text, Int>()
+  for at, line in lines {
+    for name in (line.cut_text(": ").1 else "").split_text(", ") {
+      expect not line_of.has(name)
+      line_of[name] = at
+    }
+  }
+
+  expect line_of.keys().sorted() == sparse.known().map(node => "A{node}").sorted()
+  for cell in sparse.cells() {
+    expect cell.reads.all(name => line_of[name] <= line_of[cell.name])
+  }
+}
+
+test "whichever cells are blank, an edit of any name does what the model says" (seed: u64) {
+  var rng = random.new(seed)
+  var sparse = SparseSheet.draw(edit rng)
+  var sheet = Sheet(sparse.cells())
+  expect sheet.values == sparse.values()
+  for _ in 0..8 {
+    node = Size(rng.below(sparse.edges.size + 2))
+    amount = rng.below(1000)
+    before = sheet.cells
+    lines = sheet.printed_edit("A{node}", amount)
+    if sparse.known().has(node) {
+      sparse.amounts[node] = amount
+      expect not lines.is_empty() and lines.all(line => line.starts_with("stage "))
+    } else {
+      expect lines == ["unknown cell: A{node}"] and sheet.cells == before
+    }
+
+    expect sheet.values == sparse.values()
+  }
+}
+
 test "an edit asks for the same memory, however many cells it leaves alone" {
   expect bytes_to_edit(1600) == bytes_to_edit(100)
 }
