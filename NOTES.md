@@ -48,3 +48,5 @@ Users copy the examples.
 - A component's links are in the order of its members, and then of their edges.
 - If every node is listed, and no edge leads to an earlier one, the components keep the nodes' order.
 - If the first member of a larger component points to itself, its example loop is just that node.
+- In the demo, a cell that's read but isn't listed is blank: it reads nothing, its amount is 0, and it can be edited like any other.
+- In the demo, an edit of a name that's neither listed nor read prints `unknown cell: NAME`, and changes nothing.

@@ -12,17 +12,19 @@ fn main() {
     Cell { name: "profit", reads: ["total", "bonus"] },
   ])
 
+  // Here shipping is blank.
   var sheet = Sheet([
     Cell { name: "profit", reads: ["total", "bonus"] },
     Cell { name: "bonus", reads: ["profit"] },
     Cell { name: "report", reads: ["profit"] },
-    Cell { name: "total", reads: ["price", "tax", "fee"] },
+    Cell { name: "total", reads: ["price", "tax", "fee", "shipping"] },
     Cell { name: "tax", reads: ["rate"] },
     Cell { name: "fee", reads: ["rate"], amount: 1 },
     Cell { name: "price", amount: 100 },
     Cell { name: "rate", amount: 5 },
   ])
 
+  sheet.set_amount("Rate", 9)  // This one is misspelled.
   sheet.set_amount("rate", 7)
 }
 
@@ -49,8 +51,19 @@ fn explain_circular_imports() {
 // A cell's value is its own amount, plus the values of the cells that it reads.
 data Cell { name: Text, reads: List<Text> = [], amount: Int = 0 }
 
+// The listed cells by name, and a blank one for each that's read but isn't listed.
+fn with_blanks(listed: [Cell]) -> Map<Text, Cell> {
+  var cells = Map.of(listed, cell => (cell.name, cell)), blanks = List<Text>()
+  for _, cell in cells {
+    blanks.append(cell.reads.filter(name => not cells.has(name)))
+  }
+
+  for name in blanks { cells[name] = Cell { name } }
+  cells
+}
+
 fn order_recalculation(cells: [Cell]) {
-  sheet = Map.of(cells, cell => (cell.name, cell))
+  sheet = with_blanks(cells)
 
   // The nodes are names. A whole cell would be copied, with all that it reads, for each edge to it.
   graph = scc.find(sheet.keys(), name => sheet[name].reads)
@@ -68,7 +81,7 @@ type Sheet { cells: Map<Text, Cell>, planner: scc.Planner<Text, Text>, values: M
 
 // The components are found once, and serve for every edit of an amount.
 fn Sheet.new(listed: [Cell]) -> Sheet {
-  cells = Map.of(listed, cell => (cell.name, cell))
+  cells = with_blanks(listed)
   planner = scc.Planner(scc.find(cells.keys(), name => cells[name].reads))
   var sheet = Sheet { cells, planner, values: Map() }
   for stage in sheet.planner.needed_by(sheet.cells.keys()).stages {
@@ -78,10 +91,13 @@ fn Sheet.new(listed: [Cell]) -> Sheet {
   sheet
 }
 
-// Recalculates just the cells that the edit affects, and prints them.
+// Recalculates just the cells that the edit affects, and prints them. A name that the sheet doesn't
+// have is reported, and changes nothing.
 fn Sheet.set_amount(edit self, name: Text, amount: Int) {
-  @cells[name].amount = amount
-  for number, stage in @planner.affected_by([name]).stages {
+  if edit @cells.get(name) is some(cell) { cell.amount = amount }
+  plan = @planner.affected_by([name])
+  for key in plan.unknown_keys { Console.print("unknown cell: {key}") }
+  for number, stage in plan.stages {
     for step in stage {
       @calculate(step.id)
       Console.print("stage {number + 1}, since {step.cause} changed: {@shown(step.id)}")

@@ -13,6 +13,7 @@ test "the demo explains the circular import, and calculates each cell after thos
     "calculate: tax",
     "calculate: total",
     "solve together: bonus, profit",
+    "unknown cell: Rate",
     "stage 1, since rate changed: rate = 7",
     "stage 2, since rate changed: tax = 7",
     "stage 2, since rate changed: fee = 8",
