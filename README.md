@@ -105,6 +105,8 @@ stage 1: rebuilding app because log changed
 
 A successor that you didn't list is a node too, so it's enough to list the entry points, as long as they lead to finitely many nodes. `successors` is called once for each node. It may read files or fail, and its failure is passed on to you.
 
+**Nodes with equal keys need the same successors, or a loop can be missed.** Say that you list `app` and `DB`, compared in lower case, where `app` points to `db`, `db` to `app`, and `DB` to nothing. `DB` is met first, so `db` is never asked about, and you get two components and no loop. To avoid that, look successors up by the key, as in `name => imports_of(name.lower_ascii())`.
+
 Nodes are looked up in a hash map, and the rest of the work is linear. Nothing recurses, so a long chain can't overflow the stack. A chain of a million Ints takes about half a second.
 
 Use nodes that are cheap to copy, such as ids or names, since `successors` returns one for each edge. A record that holds its own list of edges is copied, list and all, for every edge to it, which can turn a tenth of a second into minutes. If you want such records as nodes, wrap them with `Frozen.of`, and give `find_by` a small key.

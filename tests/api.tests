@@ -88,6 +88,21 @@ test "of two unlisted nodes with one key, the nearer is kept, and only its edges
   expect graph.component_of("mail") is none
 }
 
+test "spellings with different edges can hide a loop, unless successors are looked up by key" {
+  arrows = [("app", "db"), ("db", "app")]
+  nodes: List<Text> = ["app", "DB"]
+  by_spelling = scc.find_by(nodes, node => node.lower_ascii(), node => targets_of(node, arrows))
+  expect by_spelling.components == [
+    scc.Component<Text> { members: ["app"], successors: [1], cycle: none },
+    scc.Component<Text> { members: ["DB"], successors: [], cycle: none },
+  ]
+
+  by_key =
+    scc.find_by(nodes, node => node.lower_ascii(), node => targets_of(node.lower_ascii(), arrows))
+  expect by_key.components
+    == [scc.Component<Text> { members: ["app", "DB"], successors: [], cycle: ["app", "DB"] }]
+}
+
 data Unreadable { node: Int }
 
 test "a failure of successors stops the search, and reaches the caller" {
