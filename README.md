@@ -37,6 +37,27 @@ fn main() {
 
 A component comes before those that it points to. If your edges mean "depends on", as they do here, use `for component in reverse graph.components` to handle the dependencies first. demo/main.stet orders a spreadsheet's recalculation that way.
 
+## Limiting a search
+`find` follows every edge, so an endless graph uses up memory. That can happen by accident, as when a file imports itself by a path that's spelled anew each time around. If your nodes come from outside, give a limit:
+
+```stet
+import graphs/scc
+
+fn main() {
+  graph = scc.find_limited(["a"], path => ["./{path}"], limit: 3) catch scc.TooManyNodes(refusal) {
+    Console.print("more than {refusal.limit} files: stopped at {refusal.node}")
+    return
+  }
+
+  Console.print("{graph.components.size} components")
+}
+```
+```text
+more than 3 files: stopped at ./././a
+```
+
+A graph within the limit gives just the result that it would with none. A larger one is refused, with no partial result. Once the first node over the limit is met, no more successors are asked for. If your `successors` fails before that, you get its failure, which this `catch` lets through. If it makes a limited search of its own, have it turn that refusal into a failure of another type, so that you can tell the two apart.
+
 ## Planning the work after a change
 Read an edge as "depends on". Make a `Planner` once for each graph, and then ask it for as many plans as you like. This goes on from the example above:
 
@@ -88,6 +109,8 @@ stage 1: rebuilding app because log changed
 |-|-|
 | `scc.find(nodes, successors)` | Finds the components, comparing nodes with `==`. |
 | `scc.find_by(nodes, key_of, successors)` | The same, comparing them by a key, such as `name => name.lower_ascii()`. Nodes with equal keys are one node, and the first that's met stands for them all: only its successors are followed. |
+| `scc.find_limited(nodes, successors, limit)`, `scc.find_by_limited(nodes, key_of, successors, limit)` | The same two, but they fail with `scc.TooManyNodes` if they meet more than `limit` nodes. Listed and discovered nodes both count, and those with equal keys count once. The limit is a `scc.NodeLimit`: any Int that's zero or more. |
+| `refusal.node`, `refusal.limit` | The first node over the limit, in the order met: the listed ones, and then the others, breadth first. And the limit that you gave. |
 | `graph.components` | The components, in topological order. A component's id is its position here. |
 | `graph.component_of(key)` | The id of a node's component, or none if there's no such node. |
 | `component.members` | Its nodes. |
@@ -103,7 +126,7 @@ stage 1: rebuilding app because log changed
 | `step.id` | The component to work on. |
 | `step.cause` | The first of your keys that would, alone, have brought it into the plan. It's a `Frozen`, so that steps can share a large key. It prints as the key, and `step.cause.value` is the key itself. |
 
-A successor that you didn't list is a node too, so it's enough to list the entry points, as long as they lead to finitely many nodes. `successors` is called once for each node. It may read files or fail, and its failure is passed on to you.
+A successor that you didn't list is a node too, so it's enough to list the entry points, as long as they lead to finitely many nodes, or you give a limit. `successors` is called once for each node. It may read files or fail, and its failure is passed on to you.
 
 **Nodes with equal keys need the same successors, or a loop can be missed.** Say that you list `app` and `DB`, compared in lower case, where `app` points to `db`, `db` to `app`, and `DB` to nothing. `DB` is met first, so `db` is never asked about, and you get two components and no loop. To avoid that, look successors up by the key, as in `name => imports_of(name.lower_ascii())`.
 
@@ -124,6 +147,12 @@ A plan's cost doesn't depend on the part of the graph that isn't affected, or ne
 - `find` and `find_by` never panic or overflow the stack, unless a function that you gave them does. Nor does `component_of`.
 - Once your nodes and edges have been collected, finding the components, links and loops always ends.
 
+With a limit:
+- A search that succeeds has met no more nodes than the limit, and all of the above holds of its result.
+- Where the search with no limit would succeed, one with a limit is refused exactly when the graph has more nodes than that, and the refusal has the first node over it. Otherwise it has the same components, links and loops, and `component_of` gives the same ids.
+- `successors` is never called more times than the limit, however the search ends.
+- `find_limited` and `find_by_limited` never panic or overflow the stack, unless a function that you gave them does.
+
 Of plans:
 - A component has no work exactly when its key is in the `no_work` list and it isn't cyclic.
 - A plan has every component that's affected, or needed, and has work, once, and no other. So it has just the steps that it would have had with no list, less those with no work, and each keeps its cause.
@@ -139,7 +168,7 @@ Of plans:
 - Stet proves generic code only for the types and functions that it's given. Here those are graphs read from any table of edges, with Texts or Ints as nodes and keys (see proved.stet). Other types run the same code. To have it proved for yours, put a claim on your own function that calls the package.
 - A key of a recursive type can overflow the stack when it's compared, if it's nested millions of levels deep.
 - What's said of the result is about the calls that return one. Running out of memory isn't ruled out.
-- The claims on the result are on `find` and `find_by` in scc.stet. They're written in terms of `stands_for` in src/numbering.stet, and `is_right_for` in src/condensation.stet. Those on plans are in src/planner.stet, in terms of `are_stages` and `brings` in src/planning.stet, and `is_lowest_cyclic` in src/holdups.stet.
+- The claims on the result are on `find`, `find_by` and their limited forms in scc.stet, and the one that counts calls is on `count_asked` in proved.stet. The first are written in terms of `stands_for` in src/numbering.stet, and `is_right_for` in src/condensation.stet. Those on plans are in src/planner.stet, in terms of `are_stages` and `brings` in src/planning.stet, and `is_lowest_cyclic` in src/holdups.stet.
 - A function of yours that's handed a planner can't assume that it has no `no_work` list. If its proof needs that, add `proved require planner.leaves_nothing_out()`. It does if it claims `is_safe_for`, `leaves_nothing_stale` or `lacks_nothing`, or if it's under `must not panic` and counts on a known key's plan having a step. `planner.is_safe_plan` holds with any list.
 
 ## What's only tested
@@ -148,7 +177,9 @@ Of plans:
 - That asking never calls your functions again, and that no plan changes a later one. A planner doesn't keep the functions, and its methods only read it.
 - That collecting your nodes and edges ends, if there are finitely many.
 - That `successors` is called once for each node, and that the search stops at its first failure.
+- How a search with a limit ends where one with none wouldn't succeed: that an endless graph is refused, and with which node, and whether a refusal or your own failure comes first. Also that nothing more is asked once the node over the limit is met. test/large_limits.stet tries a chain of a million nodes on each side of its limit.
 - The order of a component's links, and that nodes which are already in topological order keep it.
-- That a program of yours can rely on these proofs. test/importer.sh tries one that has claims about a call of `find`, and two that say `must not panic`, one of which asks for plans, with a list and without.
+- That a program of yours can rely on these proofs. test/importer.sh tries one that has claims about a call of `find`, and three that say `must not panic`. One of those asks for plans, with a list and without, and one gives a limit.
+- The examples. test/readme.sh checks that those above print what's shown, and that the one of planning reports each unknown key. demo/main.tests compares the demo's spreadsheets with a slow model, with blank cells and misspelled edits.
 
 The tests also compare the answers with a slow model, on every graph of up to four nodes and on generated ones, and with Stet's `graph` library on larger ones.

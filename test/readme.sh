@@ -32,12 +32,15 @@ prints_as_shown() {
   block "$1" text | diff - printed
 }
 
+limiting='Limiting a search'
 planning='Planning the work after a change'
 no_work='Leaving out what has no work'
 
 # Each example prints what's shown below it.
 block scc stet | build_program
 prints_as_shown scc
+block "$limiting" stet | build_program
+prints_as_shown "$limiting"
 block "$planning" stet | build_statements
 prints_as_shown "$planning"
 { block "$no_work" stet; block "$planning" stet | sed 1d; } | build_statements
