@@ -1,7 +1,7 @@
 # Notes
 
 ## Open questions
-- Does "programs that use the package today work unchanged" cover their proofs about any `Planner`? Every program runs as before, and a proof about a planner that it makes with no list still holds. But a function that's handed a planner, and claims that its plans have every key's component, now needs `proved require planner.leaves_nothing_out()`, since that planner might have a list. Only a second type of planner would avoid this, so for now there's one type.
+None.
 
 ## Rules that must always hold
 1. Every node is in exactly one component, and no component is empty.
