@@ -40,7 +40,10 @@ proof fn searches_agree<Node: Owned, K: Key + Owned, E>(
   require whole.stands_for(listed, key_of, successors)
   claim agrees_with_whole(start, whole)
 
+  // The whole graph has every node that this search met.
   meets_same_nodes(start, whole, listed, key_of, successors, start.nodes.size)
+
+  // If this one finished too, the same goes the other way around.
   if start.edges.size == start.nodes.size {
     meets_same_nodes(whole, start, listed, key_of, successors, whole.nodes.size)
   }
@@ -115,31 +118,6 @@ proof fn meets_same_next<Node: Owned, K: Key + Owned, E>(
   require are_below(whole.roots, whole.nodes.size)
   require every row in whole.edges { are_below(row, whole.nodes.size) }
   claim next < whole.nodes.size and identical(start.nodes[next], whole.nodes[next])
-
-  node = start.nodes[next]
-  prove if is_first_met_in(listed, start.roots, node, next) {
-    next < whole.nodes.size and identical(node, whole.nodes[next])
-  } by {
-    prove not are_below(whole.roots, next)
-    prove next < whole.nodes.size
-    prove is_first_met_in(listed, whole.roots, whole.nodes[next], next)
-  }
-
-  prove every from in 0..min(next, start.edges.size) {
-    if successors(start.nodes[from]) returns batch
-        and is_first_met_in(batch, start.edges[from], node, next)
-        and are_below(start.roots, next)
-        and (every earlier in 0..from { are_below(start.edges[earlier], next) }) {
-      next < whole.nodes.size and identical(node, whole.nodes[next])
-    }
-  } by {
-    prove not are_below(whole.edges[from], next)
-    prove next < whole.nodes.size
-    prove are_below(whole.roots, next)
-    prove every earlier in 0..from { are_below(whole.edges[earlier], next) }
-    prove successors(whole.nodes[from]) returns targets
-      and is_first_met_in(targets, whole.edges[from], whole.nodes[next], next)
-  }
 }
 
 spec fn lists_agree_below<Node: Owned, K: Key + Owned>(
