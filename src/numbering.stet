@@ -129,18 +129,22 @@ pub fn number_graph<Node: Copy + Owned, K: Key + Owned, E>(
   }
 
   // It only fails by asking about a node that it met while it was still within the limit.
-  claim if fails {
+  claim if fails problem {
     any start: NumberedGraph<Node, K> {
       start.is_start_of(listed, key_of, successors)
         and is_within(start.nodes.size, limit)
         and start.edges.size < start.nodes.size
-        and successors(start.nodes[start.edges.size]) fails
+        and successors(start.nodes[start.edges.size]) fails own
+        and identical(own, problem)
     }
   }
 
   var nodes = List<Node>(), numbers = Map<K, Size>(), edges = List<List<Size>>()
   roots = number_all(listed, key_of, edit nodes, edit numbers)
   while edges.size < nodes.size and is_within(nodes.size, limit) {
+    // This doesn't name `successors`, so an importer's proof can use it even if that has effects.
+    invariant edges.size <= nodes.size and every row in edges { are_below(row, nodes.size) }
+
     invariant every from, row in edges {
       successors(nodes[from]) returns batch and are_numbers_of(row, batch, numbers, key_of)
     }

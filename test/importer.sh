@@ -26,6 +26,27 @@ fn main() { _ = component_of_app(Map()) }
 END
 stet prove
 
+# The package's own claims about failures mustn't get in the way of the caller's.
+cat > src/main.stet <<'END'
+import graphs/scc
+
+data NotInTable { node: Int }
+
+fn search(nodes: [Int], arrows: Map<Int, List<Int>>) -> scc.ComponentGraph<Int, Int> {
+  claim if succeeds {
+    every node in nodes { arrows.has(node) and result.component_of(node) is not none }
+  }
+
+  claim if fails NotInTable { node } { not arrows.has(node) }
+  claim never panics
+
+  scc.find(nodes, node => arrows.get(node) else fail NotInTable { node })
+}
+
+fn main() { _ = search([], Map()) }
+END
+stet prove
+
 # This is refused if any guard that `find` reaches isn't ruled out.
 cat > src/main.stet <<'END'
 must not panic
@@ -40,7 +61,25 @@ fn main() { _ = component_of_app(Map()) }
 END
 stet prove
 
-# The same two things, for plans. A step's id has to be known to be a component's.
+# A `successors` with effects can't use the claims that name it, and has to get by without them.
+cat > src/main.stet <<'END'
+must only panic explicitly
+
+import graphs/scc
+
+fn main() {
+  var asked = List<Int>()
+  _ = scc.find([1], node => {
+    asked.push(node)
+    [node / 2]
+  })
+
+  Console.print("{asked}")
+}
+END
+stet prove
+
+# Claims and guards again, for plans. A step's id has to be known to be a component's.
 cat > src/main.stet <<'END'
 must not panic
 
