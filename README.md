@@ -149,7 +149,7 @@ A plan's cost doesn't depend on the part of the graph that isn't affected, or ne
 
 With a limit:
 - A search that succeeds has met no more nodes than the limit, and all of the above holds of its result.
-- Where the search with no limit would succeed, one with a limit is refused exactly when the graph has more nodes than that, and the refusal has the first node over it. Otherwise it has the same components, links and loops, and `component_of` gives the same ids.
+- Where `find_by` would succeed, `find_by_limited` is refused exactly when the graph has more nodes than the limit, and the refusal has the first node over it. Otherwise it has the same components, links and loops, and `component_of` gives the same ids. `find_limited` is one call of it, and that it does the same is only tested.
 - `successors` is never called more times than the limit, however the search ends.
 - `find_limited` and `find_by_limited` never panic or overflow the stack, unless a function that you gave them does.
 
@@ -168,7 +168,7 @@ Of plans:
 - Stet proves generic code only for the types and functions that it's given. Here those are graphs read from any table of edges, with Texts or Ints as nodes and keys (see proved.stet). Other types run the same code. To have it proved for yours, put a claim on your own function that calls the package.
 - A key of a recursive type can overflow the stack when it's compared, if it's nested millions of levels deep.
 - What's said of the result is about the calls that return one. Running out of memory isn't ruled out.
-- The claims on the result are on `find`, `find_by` and their limited forms in scc.stet, and the one that counts calls is on `count_asked` in proved.stet. The first are written in terms of `stands_for` in src/numbering.stet, and `is_right_for` in src/condensation.stet. Those on plans are in src/planner.stet, in terms of `are_stages` and `brings` in src/planning.stet, and `is_lowest_cyclic` in src/holdups.stet.
+- The claims on the result are on `find`, `find_by` and their limited forms in scc.stet, and those that count calls are in proved.stet. The first are written in terms of `stands_for` in src/numbering.stet, and `is_right_for` in src/condensation.stet. Those on plans are in src/planner.stet, in terms of `are_stages` and `brings` in src/planning.stet, and `is_lowest_cyclic` in src/holdups.stet.
 - A function of yours that's handed a planner can't assume that it has no `no_work` list. If its proof needs that, add `proved require planner.leaves_nothing_out()`. It does if it claims `is_safe_for`, `leaves_nothing_stale` or `lacks_nothing`, or if it's under `must not panic` and counts on a known key's plan having a step. `planner.is_safe_plan` holds with any list.
 
 ## What's only tested
@@ -179,7 +179,7 @@ Of plans:
 - That `successors` is called once for each node, and that the search stops at its first failure.
 - How a search with a limit ends where one with none wouldn't succeed: that an endless graph is refused, and with which node, and whether a refusal or your own failure comes first. Also that nothing more is asked once the node over the limit is met. test/large_limits.stet tries a chain of a million nodes on each side of its limit.
 - The order of a component's links, and that nodes which are already in topological order keep it.
-- That a program of yours can rely on these proofs. test/importer.sh tries one that has claims about a call of `find`, and three that say `must not panic`. One of those asks for plans, with a list and without, and one gives a limit.
+- That a program of yours can rely on these proofs. test/importer.sh tries programs that have claims about a result or about their own failure, and ones that rule out panics by a `must` line. They include plans, with a list and without, a limit, and a `successors` with effects.
 - The examples. test/readme.sh checks that those above print what's shown, and that the one of planning reports each unknown key. demo/main.tests compares the demo's spreadsheets with a slow model, with blank cells and misspelled edits.
 
 The tests also compare the answers with a slow model, on every graph of up to four nodes and on generated ones, and with Stet's `graph` library on larger ones.

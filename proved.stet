@@ -88,8 +88,23 @@ pub fn find_limited_in_partial_table(
   scc.find_limited(nodes, node => arrows.get(node) else fail NotInTable { node }, limit)
 }
 
-// Counts the calls of `successors`, however the search ends.
-pub fn count_asked(
+// These count the calls of `successors`, however the search ends.
+
+pub fn count_asked(nodes: [Int], arrows: Map<Int, List<Int>>, limit: NodeLimit) -> Int {
+  claim result <= limit
+
+  var asked = 0
+  _ = scc.find_limited(nodes, node => {
+    asked += 1
+    arrows.get(node) else fail NotInTable { node }
+  }, limit) catch _ {
+    return asked
+  }
+
+  asked
+}
+
+pub fn count_asked_by_key(
   nodes: [Int],
   keys: Map<Int, Int>,
   arrows: Map<Int, List<Int>>,
