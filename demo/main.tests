@@ -47,6 +47,22 @@ test "a blank cell counts as 0, and can be edited" {
   expect sheet.values["total"] == 105
 }
 
+test "a cell that reads itself is a loop, and one that's read twice counts twice" {
+  cells = [
+    Cell { name: "sum", reads: ["sum", "a"] },
+    Cell { name: "twice", reads: ["a", "a"] },
+    Cell { name: "a", amount: 1 },
+  ]
+
+  expect printed_order(cells) == ["calculate: a", "calculate: twice", "solve together: sum"]
+  var sheet = Sheet(cells)
+  expect sheet.printed_edit("a", 4) == [
+    "stage 1, since a changed: a = 4",
+    "stage 2, since a changed: sum = circular error at sum",
+    "stage 2, since a changed: twice = 8",
+  ]
+}
+
 test "an edit of a misspelled name is reported" {
   var sheet = Sheet([Cell { name: "rate", amount: 5 }])
   expect sheet.printed_edit("Rate", 7) == ["unknown cell: Rate"]

@@ -69,6 +69,17 @@ test "successors is called once for each node, however often it's listed or poin
   expect graph.components.map(component => component.members) == [[2, 1, 3]]
 }
 
+test "texts are compared as they're written, and the empty one is a node like any other" {
+  composed: Text = "\u{e9}"
+  decomposed: Text = "e\u{301}"
+  nodes: List<Text> = ["", composed, decomposed]
+  graph = scc.find(nodes, node => targets_of(node, [("", composed), (composed, "")]))
+  expect graph.components == [
+    scc.Component<Text> { members: ["", composed], successors: [], cycle: ["", composed] },
+    scc.Component<Text> { members: [decomposed], successors: [], cycle: none },
+  ]
+}
+
 // A float can't be a key, so these can only be compared by way of one.
 data Station { name: Text, height: F64 }
 

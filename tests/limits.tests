@@ -1,5 +1,7 @@
 // Searches with a limit on nodes, as a user sees them.
 import scc { TooManyNodes }
+import sim
+import tasks
 
 data RanAway {}
 
@@ -112,4 +114,52 @@ test "a refusal has the node as it was spelled, and not its key" {
   var asked = List<Text>()
   expect search_letters(1, edit asked) fails TooManyNodes { node: "B", .. }
   expect asked.is_empty()
+}
+
+test "a refusal among the listed nodes takes all their keys, and asks for no successors" {
+  nodes: List<Text> = ["a", "b", "c", "d"]
+  var keyed = List<Text>(), asked = List<Text>()
+  expect scc.find_by_limited(
+    nodes,
+    node => {
+      keyed.push(node)
+      node
+    },
+    node => {
+      asked.push(node)
+      List<Text>()
+    },
+    limit: 1,
+  ) fails TooManyNodes { node: "b", limit: 1 }
+
+  expect keyed == nodes and asked.is_empty()
+}
+
+test "a limit that turns out to be negative is a panic, and not a refusal" {
+  sim.allow_panics(1)
+  limit = "-1".to_int() else panic("it's a number")
+  expect tasks.isolated(() => {
+    _ = scc.find_limited(entry_points, imports_of, limit)
+  }) fails tasks.StopReport { reason: :panic, .. }
+}
+
+test "a graph that just fits its limit can be planned with a list of no work" {
+  graph = scc.find_limited(
+    entry_points,
+    file => match file {
+      "app" => ["gen.h", "util.h"]
+      "gen.h" => ["gen"]
+      "gen" => ["util.h"]
+      else => []
+    },
+    limit: 4,
+  )
+
+  expect graph.components.map(component => component.members)
+    == [["app"], ["gen.h"], ["gen"], ["util.h"]]
+  expect graph.components.map(component => component.successors) == [[1, 3], [2], [3], []]
+
+  plan = scc.Planner(graph, no_work: ["gen.h", "util.h"]).affected_by(["util.h"])
+  expect plan.stages.map(stage => stage.map(step => step.id)) == [[2], [0]]
+  expect plan.stages.all(stage => stage.all(step => step.cause.value == "util.h"))
 }

@@ -1,5 +1,7 @@
 // What a user can ask of a result, once it has been found.
 import scc { Plan, Planner }
+import sim
+import tasks
 
 // Its components, from id 0, are report, profit with bonus, total, tax, fee, price, rate and note.
 fn sheet() -> Planner<Text, Text> {
@@ -30,6 +32,16 @@ fn letters() -> Planner<Text, Text> {
   )
 
   Planner(graph)
+}
+
+// Here an edge means "feeds", and profit feeds itself.
+fn feeds() -> Planner<Text, Text> {
+  cells: List<Text> = ["price", "profit", "report"]
+  Planner(scc.find(cells, cell => match cell {
+    "price" => ["profit"]
+    "profit" => ["profit", "report"]
+    else => []
+  }))
 }
 
 fn holdups(planner: Planner<Text, Text>) -> List<Size?> {
@@ -169,6 +181,21 @@ test "if edges mean feeds, what's needed is what a change affects, from the last
     == "label (price), total (price) / tax (price) / price (price)"
 }
 
+test "if edges mean feeds, a loop holds up what feeds it, and what's affected is what's needed" {
+  planner = feeds()
+  expect planner.graph.components.map(component => component.members)
+    == [["price"], ["profit"], ["report"]]
+  expect holdups(planner) == [1, 1, none]
+  expect shown(planner, planner.affected_by(["report"]))
+    == "report (report) / profit (report) / price (report)"
+}
+
+test "asking what holds up an id that the graph lacks is a panic" {
+  sim.allow_panics(1)
+  planner = feeds()
+  expect tasks.isolated(() => planner.held_up_by(3)) fails tasks.StopReport { reason: :panic, .. }
+}
+
 // Its components, from id 0, are in the order that they're listed.
 fn build_graph() -> scc.ComponentGraph<Text, Text> {
   targets: List<Text> = ["all", "app", "tool", "parser", "printer", "grammar", "layout", "tokens"]
@@ -220,6 +247,12 @@ test "repeated and unknown keys in the list of no work are ignored" {
   expect shown(planner, plan)
     == "grammar (all), layout (all) / parser (all), printer (all) / app (all), tool (all) / all (all)"
   expect plan.unknown_keys == ["ghost"]
+}
+
+test "in a graph with no nodes, every key is unknown, even one that's listed as having no work" {
+  planner = Planner(scc.find(List<Text>(), _ => List<Text>()), no_work: ["a"])
+  plan = planner.needed_by(["a", "b", "a"])
+  expect plan.stages.is_empty() and plan.unknown_keys == ["a", "b"]
 }
 
 test "the list of no work holds keys and not nodes, and never hides a loop" {
