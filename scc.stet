@@ -124,6 +124,9 @@ pub fn find_by_limited<Node: Copy + Owned, K: Key + Owned, E>(
   }
 
   graph = numbering.number_graph(nodes, key_of, successors, limit)
+
+  // Nodes are numbered from 0 in the order met, so number `limit` is the first one over. If there's
+  // no such node, the limit never stopped the search, and the graph is whole.
   if graph.nodes.get(limit) is some(node) { fail TooManyNodes { node, limit } }
   with_components(graph)
 }

@@ -24,7 +24,7 @@ pub spec fn is_lowest_cyclic(
     }
 }
 
-spec fn is_at_most(answer: Size?, limit: Int) -> Bool { answer is some(low) and low <= limit }
+spec fn is_at_most(answer: Size?, bound: Int) -> Bool { answer is some(low) and low <= bound }
 
 // Returns that answer for each component.
 pub fn lowest_cyclic(dependencies: [List<Size>], is_cyclic: [Bool]) -> List<Size?> {

@@ -51,9 +51,9 @@ pub spec fn Schedule.is_right_for(
     and has_first_causes(dependencies, kind, starts, @causes)
 }
 
-pub spec fn Schedule.has_causes_below(self, limit: Int) -> Bool {
+pub spec fn Schedule.has_causes_below(self, bound: Int) -> Bool {
   every stage in @stages {
-    every id in stage { @causes.get(id) is some(cause) and cause < limit }
+    every id in stage { @causes.get(id) is some(cause) and cause < bound }
   }
 }
 
