@@ -15,7 +15,7 @@ import ./src/paths {
 }
 import ./src/planning { Kind, Links, Schedule }
 
-part src/planner, src/proofs/planner, src/proofs/safe_order
+part src/plan_rules, src/plan_terms, src/planner, src/proofs/planner, src/proofs/safe_order
 
 pub type Component<Node> = condensation.Component<Node>
 

@@ -1,4 +1,6 @@
 // Answers a user's questions about the work after a change, where an edge means "depends on".
+//
+// The claims here use the public terms in plan_terms.stet, and the private ones in plan_rules.stet.
 part of scc
 
 // A graph that has been prepared for plans. That's a step of its own, since it would make `find`
@@ -76,7 +78,10 @@ pub fn Planner.held_up_by(self, id: Size) -> Size? {
 // Plans the components of these keys, and every component that leads to one of them, less those
 // with no work. Its cost doesn't depend on the rest of the graph.
 pub fn Planner.affected_by<Node: Owned, K: Key + Copy + Owned>(self, keys: [K]) -> Plan<K> {
+  // This is the whole promise about the plan: its steps, stages, causes and unknown keys.
   claim @is_right_plan(result, :affected, keys)
+
+  // These two follow from it, by `does_no_harm`. They're in terms that an importer can use.
   claim @is_safe_plan(result, keys)
   claim if @leaves_nothing_out() {
     result.is_safe_for(@graph, keys) and result.leaves_nothing_stale(@graph)
@@ -94,7 +99,10 @@ pub fn Planner.affected_by<Node: Owned, K: Key + Copy + Owned>(self, keys: [K]) 
 // Plans the components of these keys, and every component that they lead to, less those with no
 // work. Its cost doesn't depend on the rest of the graph.
 pub fn Planner.needed_by<Node: Owned, K: Key + Copy + Owned>(self, keys: [K]) -> Plan<K> {
+  // This is the whole promise about the plan: its steps, stages, causes and unknown keys.
   claim @is_right_plan(result, :needed, keys)
+
+  // These two follow from it, by `does_no_harm`. They're in terms that an importer can use.
   claim @is_safe_plan(result, keys)
   claim if @leaves_nothing_out() {
     result.is_safe_for(@graph, keys) and result.lacks_nothing(@graph)
@@ -145,135 +153,4 @@ fn unknown_among<K: Key + Copy + Owned>(keys: [K], starts: [Size?]) -> List<K> {
   }
 
   unknown
-}
-
-// The claims above are written in terms of these definitions, which are never compiled.
-
-spec fn ComponentGraph.are_cyclic(self) -> [Bool] {
-  @components.map(component => component.cycle is not none)
-}
-
-// Whether plans list component `id`.
-pub spec fn Planner.has_work(self, id: Int) -> Bool { @links.has_work.get(id) == true }
-
-// This is true of a planner that was given no list.
-pub spec fn Planner.leaves_nothing_out(self) -> Bool {
-  every id in 0..@graph.components.size { @has_work(id) }
-}
-
-// All that's promised of a plan. `@links.dependencies` has each component's successors.
-spec fn Planner.is_right_plan(self, plan: Plan<K>, kind: Kind, keys: [K]) -> Bool {
-  planning.are_stages(@links.dependencies, plan.ids())
-    and (every id in 0..@graph.components.size {
-      if @has_work(id) and any key in keys { @brings(kind, key, id) } {
-        any ids in plan.ids() { ids.has(id) }
-      }
-    })
-    and (every stage in plan.stages {
-      every step in stage { @has_work(step.id) and @has_first_cause(step, kind, keys) }
-    })
-    and lists_unknown(plan.unknown_keys, keys, keys.map(key => @graph.component_of(key)))
-}
-
-spec fn Plan.ids(self) -> [List<Size>] { @stages.map(stage => stage.map(step => step.id)) }
-
-// Whether this key would, alone, bring component `id` into a plan.
-spec fn Planner.brings(self, kind: Kind, key: K, id: Size) -> Bool {
-  planning.brings(@links.dependencies, kind, @graph.component_of(key), id)
-}
-
-spec fn Planner.has_first_cause(self, step: Step<K>, kind: Kind, keys: [K]) -> Bool {
-  any at, key in keys {
-    key == step.cause.value
-      and @brings(kind, key, step.id)
-      and every earlier in 0..at { not @brings(kind, keys[earlier], step.id) }
-  }
-}
-
-// `unknown` has just the keys that have no start. Each is given before any that follows it, so none
-// is repeated.
-spec fn lists_unknown<K: Key + Owned>(unknown: [K], keys: [K], starts: [Size?]) -> Bool {
-  starts.size == keys.size
-    and (every at, key in keys { starts[at] is not none or unknown.has(key) })
-    and every place, listed in unknown {
-      any at, key in keys {
-        key == listed and starts[at] is none and every later in place + 1..unknown.size {
-          every before in 0..=at { starts[before] is not none or keys[before] != unknown[later] }
-        }
-      }
-    }
-}
-
-// The harms that a plan mustn't do, in terms of what its user can see.
-
-pub spec fn Plan.has(self, id: Int) -> Bool {
-  any stage in @stages {
-    any step in stage { step.id == id }
-  }
-}
-
-// Whatever has no work, a key's loop or work is never dropped without a word, and no step leads to
-// another in its own stage or a later one.
-pub spec fn Planner.is_safe_plan(self, plan: Plan<K>, keys: [K]) -> Bool {
-  (every key in keys {
-    if @graph.component_of(key) is some(id) {
-      plan.has(id) or (@graph.components[id].cycle is none and not @has_work(id))
-    } else {
-      plan.unknown_keys.has(key)
-    }
-  })
-    and every number, stage in plan.stages {
-      every step in stage {
-        step.id < @graph.components.size and every later in number..plan.stages.size {
-          every other in plan.stages[later] {
-            other.id == step.id or not @leads_to(step.id, other.id)
-          }
-        }
-      }
-    }
-}
-
-// Whether zero or more links lead from one component to another.
-pub spec fn Planner.leads_to(self, id: Size, other: Size) -> Bool {
-  reaches(@links.dependencies, id, other)
-}
-
-// The other three are for a planner that leaves nothing out.
-
-// No key is dropped without a word, and no step points to one in its own stage or a later one.
-pub spec fn Plan.is_safe_for<K: Key + Owned, Node: Owned>(
-  self,
-  graph: ComponentGraph<Node, K>,
-  keys: [K],
-) -> Bool {
-  (every key in keys {
-    if graph.component_of(key) is some(id) { @has(id) } else { @unknown_keys.has(key) }
-  })
-    and every number, stage in @stages {
-      every step in stage {
-        step.id < graph.components.size and every later in number..@stages.size {
-          every other in @stages[later] { not graph.components[step.id].successors.has(other.id) }
-        }
-      }
-    }
-}
-
-// Whatever points to a planned component is planned.
-pub spec fn Plan.leaves_nothing_stale<K: Key + Owned, Node: Owned>(
-  self,
-  graph: ComponentGraph<Node, K>,
-) -> Bool {
-  every id, component in graph.components {
-    every other in component.successors { @has(id) or not @has(other) }
-  }
-}
-
-// Whatever a planned component points to is planned.
-pub spec fn Plan.lacks_nothing<K: Key + Owned, Node: Owned>(
-  self,
-  graph: ComponentGraph<Node, K>,
-) -> Bool {
-  every id, component in graph.components {
-    every other in component.successors { @has(other) or not @has(id) }
-  }
 }
