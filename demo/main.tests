@@ -125,7 +125,7 @@ fn SparseSheet.cells(self) -> List<Cell> {
 fn SparseSheet.known(self) -> List<Size> { Set.of(@listed + @edges.flat_map(row => row)).keys() }
 
 fn SparseSheet.values(self) -> Map<Text, Int> {
-  on_loops = @listed.filter(node => @edges[node].any(next => model.leads_to(@edges, next, node)))
+  on_loops = model.on_loops(@edges)
   clear = @known().filter(node => not on_loops.any(other => model.leads_to(@edges, node, other)))
   Map.of(clear, node => ("A{node}", @value(node)))
 }

@@ -40,6 +40,16 @@ pub fn mostly_acyclic(edit rng: Rng) -> List<List<Size>> {
   edges
 }
 
+// `keys` has each node's key.
+pub data KeyedGraph { edges: List<List<Size>>, keys: List<Int> }
+
+// A sparse graph of 24 nodes, in which up to 12 pairs share a key.
+pub fn with_shared_keys(edit rng: Rng) -> KeyedGraph {
+  edges = List.filled_by(24, _ => List.filled_by(rng.below(4), _ => Size(rng.below(24))))
+  key_count = 12 + rng.below(13)
+  KeyedGraph { edges, keys: List.filled_by(24, node => node % key_count) }
+}
+
 // The fewest edges that lead from one node to another, or none if there's no way.
 pub fn distance(edges: [List<Size>], from: Size, to: Size) -> Int? {
   var ends: List<Size> = [from]
@@ -57,6 +67,12 @@ pub fn leads_to(edges: [List<Size>], from: Size, to: Size) -> Bool {
 
 pub fn reach_each_other(edges: [List<Size>], a: Size, b: Size) -> Bool {
   distance(edges, a, b) is not none and distance(edges, b, a) is not none
+}
+
+// The nodes that one or more edges lead back to.
+pub fn on_loops(edges: [List<Size>]) -> List<Size> {
+  nodes = List.filled_by(edges.size, node => Size(node))
+  nodes.filter(node => edges[node].any(next => leads_to(edges, next, node)))
 }
 
 // The nodes that `listed` leads to: those first, then those that are one edge away, and so on. Of
