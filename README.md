@@ -172,8 +172,8 @@ Of plans:
 - A function of yours that's handed a planner can't assume that it has no `no_work` list. If its proof needs that, add `proved require planner.leaves_nothing_out()`. It does if it claims `is_safe_for`, `leaves_nothing_stale` or `lacks_nothing`, or if it's under `must not panic` and counts on a known key's plan having a step. `planner.is_safe_plan` holds with any list.
 
 ## What's only tested
-- That the work is linear. test/shapes.stet has twelve shapes, such as chains, hubs, many triangles and dense graphs, each with every node listed and with just an entry point. test/large_graphs.stet fails if one with a million nodes or edges takes 25 times as long as small ones of the same total size, and test/shapes.tests fails if the memory that's asked for grows faster than the graph. demo/main.tests asks the same of the demo's spreadsheet. A cheap step that's slow only on some other shape could pass both.
-- What a plan costs. test/large_plans.stet fails unless 10,000 small plans in a graph of a million nodes take less time than finding its components did. It also times whole plans, and `held_up_by` for every component, on the twelve shapes. test/large_no_work.stet fails if a list makes a plan of a million nodes take four times as long, on a chain or on a large group with no work. test/shapes.tests fails if a small plan asks for more memory in a larger graph.
+- That the work is linear. test/shapes.stet has twelve shapes, such as chains, hubs, many triangles and dense graphs, each with every node listed and with just an entry point. test/large_graphs.stet fails if one with a million nodes or edges takes 25 times as long as small ones of the same total size, and tests/memory.tests fails if the memory that's asked for grows faster than the graph. demo/main.tests asks the same of the demo's spreadsheet. A cheap step that's slow only on some other shape could pass both.
+- What a plan costs. test/large_plans.stet fails unless 10,000 small plans in a graph of a million nodes take less time than finding its components did. It also times whole plans, and `held_up_by` for every component, on the twelve shapes. test/large_no_work.stet fails if a list makes a plan of a million nodes take four times as long, on a chain or on a large group with no work. tests/memory.tests fails if a small plan asks for more memory in a larger graph.
 - That asking never calls your functions again, and that no plan changes a later one. A planner doesn't keep the functions, and its methods only read it.
 - That collecting your nodes and edges ends, if there are finitely many.
 - That `successors` is called once for each node, and that the search stops at its first failure.

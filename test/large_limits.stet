@@ -1,18 +1,20 @@
 // Runs a chain of a million nodes with a limit that just fits it, and with one that just doesn't.
 import scc
+import ./shapes
 
 const size = 1_000_000
 
 fn outcome(limit: scc.NodeLimit) -> Text {
-  graph = scc.find_limited([0], next_in_chain, limit) catch scc.TooManyNodes(refusal) {
+  chain = shapes.chain(size)
+  graph = scc.find_limited(
+    chain.listed(),
+    node => chain.successors(node),
+    limit,
+  ) catch scc.TooManyNodes(refusal) {
     return "refused with {refusal.node}"
   }
 
   "{graph.components.size} components"
-}
-
-fn next_in_chain(node: Int) -> List<Int> {
-  if node + 1 < size { [node + 1] } else { [] }
 }
 
 fn main() {

@@ -1,5 +1,6 @@
 // Leaves out what has no work, in graphs of a million nodes.
 import scc { ComponentGraph, Plan, Planner }
+import ./shapes { nodes_by_stage }
 import ./timing { cpu_time }
 
 const million = 1_000_000
@@ -15,7 +16,7 @@ fn main() {
 
 // Only the first node has work.
 fn check_chain() {
-  graph = scc.find([0], node => if node < last { [node + 1] } else { [] })
+  graph = shapes.chain(million).graph()
   no_work = List.filled_by(last, at => at + 1)
   affected = timed_plan("chain, affected", graph, no_work, planner => planner.affected_by([last]))
   needed = timed_plan("chain, needed", graph, no_work, planner => planner.needed_by([0]))
@@ -42,8 +43,9 @@ fn check_group() {
   needed = timed_plan("group, needed", graph, [group], planner => planner.needed_by(users))
   expected: List<List<Int>> = [parts, users]
   for plan in [affected, needed] {
-    nodes = plan.stages.map(stage => stage.flat_map(step => graph.components[step.id].members))
-    if nodes != expected { panic("all of a group's parts should come before its users") }
+    if nodes_by_stage(graph, plan) != expected {
+      panic("all of a group's parts should come before its users")
+    }
   }
 }
 

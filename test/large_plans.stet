@@ -1,6 +1,6 @@
 // Makes small plans in graphs of a million nodes, and plans that cover all of such a graph.
-import scc { Plan, Planner }
-import ./shapes { Shape }
+import scc { Planner }
+import ./shapes { Shape, nodes_by_stage }
 import ./timing { cpu_time }
 
 const million = 1_000_000
@@ -11,19 +11,20 @@ fn main() {
   check_small_plans(
     "affected",
     node => if node == 0 { List.filled_by(million, at => at + 1) } else { [] },
-    (planner, amount) => members(planner, planner.affected_by([amount])) == [[amount], [0]],
+    (planner, amount) => nodes_by_stage(planner.graph, planner.affected_by([amount]))
+      == [[amount], [0]],
   )
 
   // Node 0 is a rate that a million cells read.
   check_small_plans(
     "needed",
     node => if node == 0 { [] } else { [0] },
-    (planner, cell) => members(planner, planner.needed_by([cell])) == [[0], [cell]],
+    (planner, cell) => nodes_by_stage(planner.graph, planner.needed_by([cell])) == [[0], [cell]],
   )
 
   check_chain()
   for shape in Shape.all {
-    timing.check_growth(shape, :every_node, sample => sample.check_plans())
+    timing.check_growth(shape, :every_node, sample => sample.check_whole_plans())
   }
 }
 
@@ -49,14 +50,11 @@ fn check_small_plans(
 
 fn check_chain() {
   last = million - 1
-  planner = Planner(scc.find([0], node => if node < last { [node + 1] } else { [] }))
+  planner = Planner(shapes.chain(million).graph())
   expected: List<List<Int>> = List.filled_by(million, stage => [last - stage])
   for plan in [planner.affected_by([last]), planner.needed_by([0])] {
-    if members(planner, plan) != expected { panic("a chain should have one stage for each node") }
+    if nodes_by_stage(planner.graph, plan) != expected {
+      panic("a chain should have one stage for each node")
+    }
   }
-}
-
-// The nodes in each stage.
-fn members(planner: Planner<Int, Int>, plan: Plan<Int>) -> List<List<Int>> {
-  plan.stages.map(stage => stage.flat_map(step => planner.graph.components[step.id].members))
 }

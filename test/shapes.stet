@@ -1,6 +1,7 @@
 // Graphs that can be made at any size, for the tests of linear work. Each has about `size` nodes,
-// or if it's dense, about `size` edges. A size has to be the square of a multiple of 30.
-import scc
+// or if it's dense, about `size` edges. A chain can have any size, but the square of a multiple of
+// 30 suits every shape.
+import scc { ComponentGraph, Plan }
 
 pub type Shape =
   | chain
@@ -25,9 +26,21 @@ data Totals { components: Int, members: Int, links: Int = 0, nodes_on_loops: Int
 
 const layer_width = 30
 
+// Each node from 0 points to the next, and only the first is listed.
+pub fn chain(size: Size) -> Sample { Sample { shape: :chain, listing: :entry_point, size } }
+
+pub fn Sample.graph(self) -> ComponentGraph<Int, Int> {
+  scc.find(@listed(), node => @successors(node))
+}
+
+// The nodes in each stage.
+pub fn nodes_by_stage(graph: ComponentGraph<Int, Int>, plan: Plan<Int>) -> List<List<Int>> {
+  plan.stages.map(stage => stage.flat_map(step => graph.components[step.id].members))
+}
+
 // Finds the components, and panics unless their totals are right.
 pub fn Sample.check(self) {
-  components = scc.find(@listed(), node => @successors(node)).components
+  components = @graph().components
   found = Totals {
     components: components.size,
     members: components.sum(component => component.members.size),
@@ -40,8 +53,8 @@ pub fn Sample.check(self) {
 
 // Plans the whole graph in both ways, with every node as a key, and asks what holds each component
 // up. Panics unless the totals are right.
-pub fn Sample.check_plans(self) {
-  planner = scc.Planner(scc.find(@listed(), node => @successors(node)))
+pub fn Sample.check_whole_plans(self) {
+  planner = scc.Planner(@graph())
   keys = span(0, @node_count())
   expected = @expected()
   stage_count = if @shape is :hub { 2 } else { expected.components }
@@ -68,7 +81,7 @@ pub fn Sample.node_count(self) -> Int {
   }
 }
 
-fn Sample.listed(self) -> List<Int> {
+pub fn Sample.listed(self) -> List<Int> {
   match @listing {
     :every_node => span(0, @node_count())
     :entry_point => [if @shape is :backward_chain | :pairs { @size - 1 } else { 0 }]

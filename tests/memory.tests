@@ -1,6 +1,9 @@
+// How much memory searches and plans ask for. Counting bytes gives the same answer on every run, as
+// the timing in test/ can't.
+import scc
 import sim
+import /test/shapes { Listing, Sample, Shape }
 
-// Counting bytes gives the same answer on every run, as the timing in large_graphs.stet can't.
 test "the memory that's asked for grows in step with the graph" {
   shape = each(Shape.all)
   listing = each(Listing.all)
@@ -14,8 +17,8 @@ test "the memory that's asked for grows in step with the graph" {
 test "the memory that's asked for grows in step with a plan of the whole graph" {
   shape = each(Shape.all)
   listing = Listing.every_node
-  small = sim.bytes_allocated(() => Sample { shape, listing, size: 30 * 30 }.check_plans())
-  large = sim.bytes_allocated(() => Sample { shape, listing, size: 120 * 120 }.check_plans())
+  small = sim.bytes_allocated(() => Sample { shape, listing, size: 30 * 30 }.check_whole_plans())
+  large = sim.bytes_allocated(() => Sample { shape, listing, size: 120 * 120 }.check_whole_plans())
   expect large <= 2 * 16 * small
 }
 
@@ -31,7 +34,7 @@ test "a small plan asks for the same memory, however much of the graph it leaves
 fn bytes_for_small_plans(shape: Shape, size: Size, has_list: Bool) -> Int {
   sample = Sample { shape, listing: :every_node, size }
   no_work = sample.listed().filter(node => has_list and node % 2 == 1)
-  planner = scc.Planner(scc.find(sample.listed(), node => sample.successors(node)), no_work)
+  planner = scc.Planner(sample.graph(), no_work)
   sim.bytes_allocated(() => {
     _ = planner.affected_by([1])
     _ = planner.needed_by([sample.node_count() - 2])
