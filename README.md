@@ -183,3 +183,8 @@ Of plans:
 - The examples. test/readme.sh checks that those above print what's shown, and that the one of planning reports each unknown key. demo/main.tests compares the demo's spreadsheets with a slow model, with blank cells and misspelled edits.
 
 The tests also compare the answers with a slow model, on every graph of up to four nodes and on generated ones, and with Stet's `graph` library on larger ones.
+
+## Where the tests go
+- **Beside the code,** x.tests tests the private module x.stet, or the demo. src/model.tests has the slow model that the tests share.
+- **tests/** has the tests of the public interface, which see only what a user would. Those in tests/against_model/ compare it with the slow model. `stet test` runs these, and the ones beside the code.
+- **test/** has scripts for what only a built program shows: time, graphs of a million nodes, and new programs that import the package. `stet test --scripts` runs them too. They share shapes.stet, timing.stet and new_program.sh.

@@ -3,13 +3,7 @@
 # of the package again, without proofs/found/, so this can fail even though `stet prove` passes here.
 set -eu
 
-package=$PWD
-scratch=$(mktemp -d)
-trap 'rm -rf "$scratch"' EXIT
-
-stet new "$scratch/importer" tool empty
-cd "$scratch/importer"
-stet add "$package" graphs/scc
+. test/new_program.sh
 
 # This is refused if one of the package's proofs can't be found again.
 cat > src/main.stet <<'END'

@@ -2,13 +2,7 @@
 # Runs README.md's examples in a new program, since users copy them.
 set -eu
 
-package=$PWD
-scratch=$(mktemp -d)
-trap 'rm -rf "$scratch"' EXIT
-
-stet new "$scratch/reader" tool empty
-cd "$scratch/reader"
-stet add "$package" graphs/scc
+. test/new_program.sh
 
 # Prints the first block in the language $2 after the heading $1.
 block() {
