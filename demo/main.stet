@@ -1,29 +1,21 @@
-// Two uses of the package: a build tool explains circular imports, and a spreadsheet orders its
-// recalculation, and recalculates after an edit.
+// Three uses of the package. A build tool explains circular imports, and two spreadsheets each do
+// a different job:
+//
+// - `order_recalculation` only puts the cells in order, which needs just their components. Copy it
+//   if you work through everything each time.
+// - `Sheet` keeps the cells' values, and uses a `Planner` to recalculate just what an edit affects.
+//   Copy it if you make small changes to a large graph.
+//
+// The package finds loops, and leaves what to do about them to you. The first spreadsheet hands a
+// loop on as one piece of work, which suits a program that can solve its cells together. `Sheet`
+// can only add cells up, so it shows a circular error. Unless you have such a solver, do the same.
 import scc
 
 fn main() {
   explain_circular_imports()
-  order_recalculation([
-    Cell { name: "total", reads: ["price", "tax"] },
-    Cell { name: "tax", reads: ["price"] },
-    Cell { name: "price" },
-    Cell { name: "bonus", reads: ["profit"] },
-    Cell { name: "profit", reads: ["total", "bonus"] },
-  ])
+  order_recalculation(cells_to_order)
 
-  // Here shipping is blank.
-  var sheet = Sheet([
-    Cell { name: "profit", reads: ["total", "bonus"] },
-    Cell { name: "bonus", reads: ["profit"] },
-    Cell { name: "report", reads: ["profit"] },
-    Cell { name: "total", reads: ["price", "tax", "fee", "shipping"] },
-    Cell { name: "tax", reads: ["rate"] },
-    Cell { name: "fee", reads: ["rate"], amount: 1 },
-    Cell { name: "price", amount: 100 },
-    Cell { name: "rate", amount: 5 },
-  ])
-
+  var sheet = Sheet(cells_to_edit)
   sheet.set_amount("Rate", 9)  // This one is misspelled.
   sheet.set_amount("rate", 7)
 }
@@ -62,11 +54,23 @@ fn with_blanks(listed: [Cell]) -> Map<Text, Cell> {
   cells
 }
 
-fn order_recalculation(cells: [Cell]) {
-  sheet = with_blanks(cells)
+// The nodes are names. A whole cell would be copied, with all that it reads, for each edge to it.
+fn graph_of(cells: Map<Text, Cell>) -> scc.ComponentGraph<Text, Text> {
+  scc.find(cells.keys(), name => cells[name].reads)
+}
 
-  // The nodes are names. A whole cell would be copied, with all that it reads, for each edge to it.
-  graph = scc.find(sheet.keys(), name => sheet[name].reads)
+// The first spreadsheet, which only orders its cells.
+
+const cells_to_order: List<Cell> = [
+  Cell { name: "total", reads: ["price", "tax"] },
+  Cell { name: "tax", reads: ["price"] },
+  Cell { name: "price" },
+  Cell { name: "bonus", reads: ["profit"] },
+  Cell { name: "profit", reads: ["total", "bonus"] },
+]
+
+fn order_recalculation(cells: [Cell]) {
+  graph = graph_of(with_blanks(cells))
 
   // A cell comes before those that it reads, so the work goes from the last to the first.
   for component in reverse graph.components {
@@ -76,13 +80,28 @@ fn order_recalculation(cells: [Cell]) {
   }
 }
 
+// The second spreadsheet, which recalculates after an edit.
+
+// An edit of the rate leaves the price alone, puts the tax and the fee in one stage, and reaches a
+// loop that holds up the report. Shipping is blank.
+const cells_to_edit: List<Cell> = [
+  Cell { name: "profit", reads: ["total", "bonus"] },
+  Cell { name: "bonus", reads: ["profit"] },
+  Cell { name: "report", reads: ["profit"] },
+  Cell { name: "total", reads: ["price", "tax", "fee", "shipping"] },
+  Cell { name: "tax", reads: ["rate"] },
+  Cell { name: "fee", reads: ["rate"], amount: 1 },
+  Cell { name: "price", amount: 100 },
+  Cell { name: "rate", amount: 5 },
+]
+
 // A cell that's held up by a loop has no value.
 type Sheet { cells: Map<Text, Cell>, planner: scc.Planner<Text, Text>, values: Map<Text, Int> }
 
 // The components are found once, and serve for every edit of an amount.
 fn Sheet.new(listed: [Cell]) -> Sheet {
   cells = with_blanks(listed)
-  planner = scc.Planner(scc.find(cells.keys(), name => cells[name].reads))
+  planner = scc.Planner(graph_of(cells))
   var sheet = Sheet { cells, planner, values: Map() }
   for stage in sheet.planner.needed_by(sheet.cells.keys()).stages {
     for step in stage { sheet.calculate(step.id) }

@@ -4,6 +4,12 @@ import system { FakeLog, FakeStdout }
 import /src/model
 import /test/shapes { Sample, Shape }
 
+// Nothing lists discount.
+const with_blank: List<Cell> = [
+  Cell { name: "total", reads: ["price", "discount"] },
+  Cell { name: "price", amount: 100 },
+]
+
 test "the demo explains the circular import, and calculates each cell after those that it reads" {
   var stdout = FakeStdout.new()
   with Console = edit stdout, Log = FakeLog.new() { main() }
@@ -23,12 +29,6 @@ test "the demo explains the circular import, and calculates each cell after thos
   ]
 }
 
-// Nothing lists discount.
-const with_blank: List<Cell> = [
-  Cell { name: "total", reads: ["price", "discount"] },
-  Cell { name: "price", amount: 100 },
-]
-
 test "a blank cell is calculated before the cell that reads it" {
   lines = printed_order(with_blank)
   expect lines[..2].sorted() == ["calculate: discount", "calculate: price"]
@@ -42,9 +42,6 @@ test "a blank cell counts as 0, and can be edited" {
     "stage 1, since discount changed: discount = 5",
     "stage 2, since discount changed: total = 105",
   ]
-
-  expect sheet.printed_edit("Price", 7) == ["unknown cell: Price"]
-  expect sheet.values["total"] == 105
 }
 
 test "a cell that reads itself is a loop, and one that's read twice counts twice" {
@@ -63,22 +60,11 @@ test "a cell that reads itself is a loop, and one that's read twice counts twice
   ]
 }
 
-test "an edit of a misspelled name is reported" {
-  var sheet = Sheet([Cell { name: "rate", amount: 5 }])
-  expect sheet.printed_edit("Rate", 7) == ["unknown cell: Rate"]
-  expect sheet.values["rate"] == 5
-}
-
-fn printed_order(cells: [Cell]) -> List<Text> {
-  var stdout = FakeStdout.new()
-  with Console = edit stdout { order_recalculation(cells) }
-  stdout.out.utf8_lossy().lines().map(line => "{line}")
-}
-
-fn Sheet.printed_edit(edit self, name: Text, amount: Int) -> List<Text> {
-  var stdout = FakeStdout.new()
-  with Console = edit stdout { @set_amount(name, amount) }
-  stdout.out.utf8_lossy().lines().map(line => "{line}")
+test "an edit of a misspelled name is reported, and changes nothing" {
+  var sheet = Sheet(with_blank)
+  _ = sheet.printed_edit("discount", 5)
+  expect sheet.printed_edit("Price", 7) == ["unknown cell: Price"]
+  expect sheet.values["price"] == 100 and sheet.values["total"] == 105
 }
 
 test "after any edits, a sheet has the values that a new one would" (seed: u64) {
@@ -95,43 +81,6 @@ test "after any edits, a sheet has the values that a new one would" (seed: u64) 
     with Console = FakeStdout.new() { sheet.set_amount(cell.name, cell.amount) }
     expect sheet.values == Sheet(cells).values
   }
-}
-
-// A slow model of a sheet that leaves some of its cells out. Those have no edges, and start at 0.
-type SparseSheet { edges: List<List<Size>>, listed: List<Size>, amounts: List<Int> }
-
-fn SparseSheet.draw(edit rng: random.Rng) -> SparseSheet {
-  var edges = model.mostly_acyclic(edit rng), listed = List<Size>()
-  var amounts = List.filled(edges.size, 0)
-  for node in 0..edges.size {
-    if rng.below(3) == 0 {
-      edges[node].clear()
-    } else {
-      listed.push(node)
-      amounts[node] = rng.below(1000)
-    }
-  }
-
-  SparseSheet { edges, listed, amounts }
-}
-
-fn SparseSheet.cells(self) -> List<Cell> {
-  @listed.map(node => {
-    Cell { name: "A{node}", reads: @edges[node].map(target => "A{target}"), amount: @amounts[node] }
-  })
-}
-
-// The cells that are listed or read.
-fn SparseSheet.known(self) -> List<Size> { Set.of(@listed + @edges.flat_map(row => row)).keys() }
-
-fn SparseSheet.values(self) -> Map<Text, Int> {
-  on_loops = model.on_loops(@edges)
-  clear = @known().filter(node => not on_loops.any(other => model.leads_to(@edges, node, other)))
-  Map.of(clear, node => ("A{node}", @value(node)))
-}
-
-fn SparseSheet.value(self, node: Size) -> Int {
-  @amounts[node] + @edges[node].sum(target => @value(target))
 }
 
 test "whichever cells are blank, each is ordered once, and never before one that it reads" (
@@ -179,11 +128,6 @@ test "an edit asks for the same memory, however many cells it leaves alone" {
   expect bytes_to_edit(1600) == bytes_to_edit(100)
 }
 
-fn bytes_to_edit(rows: Size) -> Int {
-  var sheet = Sheet(shares_of_total(rows))
-  with Console = FakeStdout.new() { sim.bytes_allocated(() => sheet.set_amount("B7", 1)) }
-}
-
 test "a total that every row reads isn't paid for again in each row" {
   // The sheet is 16 times as large, and a list that doubles may have twice the room that it needs.
   expect bytes_to_order(shares_of_total(1600)) <= 2 * 16 * bytes_to_order(shares_of_total(100))
@@ -194,6 +138,60 @@ test "the memory that's asked for grows in step with a sheet of any shape" {
   small = bytes_to_order(sheet_of(shape, 30 * 30))
   large = bytes_to_order(sheet_of(shape, 120 * 120))
   expect large <= 2 * 16 * small
+}
+
+fn printed_order(cells: [Cell]) -> List<Text> {
+  var stdout = FakeStdout.new()
+  with Console = edit stdout { order_recalculation(cells) }
+  stdout.out.utf8_lossy().lines().map(line => "{line}")
+}
+
+fn Sheet.printed_edit(edit self, name: Text, amount: Int) -> List<Text> {
+  var stdout = FakeStdout.new()
+  with Console = edit stdout { @set_amount(name, amount) }
+  stdout.out.utf8_lossy().lines().map(line => "{line}")
+}
+
+// A slow model of a sheet that leaves some of its cells out. Those have no edges, and start at 0.
+type SparseSheet { edges: List<List<Size>>, listed: List<Size>, amounts: List<Int> }
+
+fn SparseSheet.draw(edit rng: random.Rng) -> SparseSheet {
+  var edges = model.mostly_acyclic(edit rng), listed = List<Size>()
+  var amounts = List.filled(edges.size, 0)
+  for node in 0..edges.size {
+    if rng.below(3) == 0 {
+      edges[node].clear()
+    } else {
+      listed.push(node)
+      amounts[node] = rng.below(1000)
+    }
+  }
+
+  SparseSheet { edges, listed, amounts }
+}
+
+fn SparseSheet.cells(self) -> List<Cell> {
+  @listed.map(node => {
+    Cell { name: "A{node}", reads: @edges[node].map(target => "A{target}"), amount: @amounts[node] }
+  })
+}
+
+// The cells that are listed or read.
+fn SparseSheet.known(self) -> List<Size> { Set.of(@listed + @edges.flat_map(row => row)).keys() }
+
+fn SparseSheet.values(self) -> Map<Text, Int> {
+  on_loops = model.on_loops(@edges)
+  clear = @known().filter(node => not on_loops.any(other => model.leads_to(@edges, node, other)))
+  Map.of(clear, node => ("A{node}", @value(node)))
+}
+
+fn SparseSheet.value(self, node: Size) -> Int {
+  @amounts[node] + @edges[node].sum(target => @value(target))
+}
+
+fn bytes_to_edit(rows: Size) -> Int {
+  var sheet = Sheet(shares_of_total(rows))
+  with Console = FakeStdout.new() { sim.bytes_allocated(() => sheet.set_amount("B7", 1)) }
 }
 
 // A column of amounts, their total, and each amount's share of that total.
