@@ -1,10 +1,19 @@
 // This file is only here for its proofs. A generic function is proved for the types and closures
-// that it's given, so these read the graph from tables, which can hold any finite graph, and any
-// way of comparing its nodes.
+// that it's given, and a claim about several calls needs a function that makes them. So these call
+// the package as a user would, with tables that can hold any finite graph, and any way of comparing
+// its nodes. There are four groups, and each has its own definitions with it.
 //
-// `never panics` is claimed here, and not on `find` and `find_by`, because it covers the closures
-// too. There it would be false for a user whose `successors` may panic, as the demo's may.
+// 1. A search finds every listed node, and never panics.
+// 2. A search with a limit asks about no more nodes than that.
+// 3. A plan does no harm, in terms of the user's own nodes and edges.
+// 4. A list of no work only takes steps away.
 import ./scc { ComponentGraph, NodeLimit, Plan, Planner, TooManyNodes }
+
+// 1. Searches, first with no limit and then with one.
+//
+// `never panics` is claimed here, and not on the searches themselves, because it covers the
+// closures too. There it would be false for a user whose `successors` may panic, as
+// `node => arrows[node]` does if the table lacks a node.
 
 pub fn find_in_table(nodes: [Text], arrows: Map<Text, List<Text>>) -> ComponentGraph<Text, Text> {
   claim every node in nodes { result.component_of(node) is not none }
@@ -41,7 +50,7 @@ pub fn find_in_partial_table(
   scc.find(nodes, node => arrows.get(node) else fail NotInTable { node })
 }
 
-// The same three, with a limit on nodes.
+// These are the same three with a limit, so each may also be refused.
 
 pub fn find_limited_in_table(
   nodes: [Text],
@@ -82,13 +91,17 @@ pub fn find_limited_in_partial_table(
   arrows: Map<Int, List<Int>>,
   limit: NodeLimit,
 ) -> ComponentGraph<Int, Int> {
+  claim if succeeds {
+    every node in nodes { arrows.has(node) and result.component_of(node) is not none }
+  }
+
   claim if fails NotInTable { node } { not arrows.has(node) }
   claim never panics
 
   scc.find_limited(nodes, node => arrows.get(node) else fail NotInTable { node }, limit)
 }
 
-// These count the calls of `successors`, however the search ends.
+// 2. These count the calls of `successors`, however the search ends.
 
 pub fn count_asked(nodes: [Int], arrows: Map<Int, List<Int>>, limit: NodeLimit) -> Int {
   claim result <= limit
@@ -128,7 +141,8 @@ pub fn count_asked_by_key(
   asked
 }
 
-// These say in terms of the user's own nodes and edges that a plan does no harm.
+// 3. These plan a table's graph, with no list of no work. No step starts before one that it reads,
+// and nothing is left stale or missing.
 
 pub data Planned { graph: ComponentGraph<Text, Text>, plan: Plan<Text> }
 
@@ -158,42 +172,6 @@ pub fn needed_in_table(nodes: [Text], arrows: Map<Text, List<Text>>, keys: [Text
 
   planner = Planner(linked_by_table(nodes, arrows))
   Planned { plan: planner.needed_by(keys), graph: planner.graph }
-}
-
-// These compare the plan that's made with a list of no work to the whole one, made with no list.
-
-pub data Compared { graph: ComponentGraph<Text, Text>, plan: Plan<Text>, whole: Plan<Text> }
-
-pub fn affected_with_list(
-  graph: ComponentGraph<Text, Text>,
-  no_work: [Text],
-  keys: [Text],
-) -> Compared {
-  claim result.lacks_just(no_work) and result.keeps_causes()
-  claim never panics
-
-  planner = Planner(graph, no_work)
-  plain = Planner(graph)
-  plan = planner.affected_by(keys)
-  whole = plain.affected_by(keys)
-  proof scc.only_takes_away(planner, plan, plain, whole, :affected, keys)
-  Compared { graph, plan, whole }
-}
-
-pub fn needed_with_list(
-  graph: ComponentGraph<Text, Text>,
-  no_work: [Text],
-  keys: [Text],
-) -> Compared {
-  claim result.lacks_just(no_work) and result.keeps_causes()
-  claim never panics
-
-  planner = Planner(graph, no_work)
-  plain = Planner(graph)
-  plan = planner.needed_by(keys)
-  whole = plain.needed_by(keys)
-  proof scc.only_takes_away(planner, plan, plain, whole, :needed, keys)
-  Compared { graph, plan, whole }
 }
 
 fn linked_by_table(nodes: [Text], arrows: Map<Text, List<Text>>) -> ComponentGraph<Text, Text> {
@@ -229,6 +207,42 @@ spec fn Planned.never_starts_early(self, arrows: Map<Text, List<Text>>) -> Bool 
       }
     }
   }
+}
+
+// 4. These compare the plan that's made with a list of no work to the whole one, made with no list.
+
+pub data Compared { graph: ComponentGraph<Text, Text>, plan: Plan<Text>, whole: Plan<Text> }
+
+pub fn affected_with_list(
+  graph: ComponentGraph<Text, Text>,
+  no_work: [Text],
+  keys: [Text],
+) -> Compared {
+  claim result.lacks_just(no_work) and result.keeps_causes()
+  claim never panics
+
+  planner = Planner(graph, no_work)
+  plain = Planner(graph)
+  plan = planner.affected_by(keys)
+  whole = plain.affected_by(keys)
+  proof scc.only_takes_away(planner, plan, plain, whole, :affected, keys)
+  Compared { graph, plan, whole }
+}
+
+pub fn needed_with_list(
+  graph: ComponentGraph<Text, Text>,
+  no_work: [Text],
+  keys: [Text],
+) -> Compared {
+  claim result.lacks_just(no_work) and result.keeps_causes()
+  claim never panics
+
+  planner = Planner(graph, no_work)
+  plain = Planner(graph)
+  plan = planner.needed_by(keys)
+  whole = plain.needed_by(keys)
+  proof scc.only_takes_away(planner, plan, plain, whole, :needed, keys)
+  Compared { graph, plan, whole }
 }
 
 // The plan has the steps of the whole one, less those that are in the list and have no loop.
