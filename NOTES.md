@@ -40,9 +40,6 @@ An edge means "depends on". The components that some keys *affect* are their own
 22. Users copy the examples, so one that plans for a user's keys reports each unknown one, and still works through the rest.
 
 ## Other rules
-- A negative limit is the caller's mistake, and panics.
 - A search that's refused still takes the keys of the rest of the list in which it met the node over the limit.
-- A component's links are in the order of its members, and then of their edges.
-- If every node is listed, and no edge leads to an earlier one, the components keep the nodes' order.
 - In the demo, a cell that's read but isn't listed is blank: it reads nothing, its amount is 0, and it can be edited like any other.
 - In the demo, an edit of a name that's neither listed nor read prints `unknown cell: NAME`, and changes nothing.

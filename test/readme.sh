@@ -16,34 +16,24 @@ build_program() {
   stet build src/main.stet --dev -o example
 }
 
-# The same, for statements that may use the first example's `graph`.
-build_statements() {
-  { block scc stet | sed '/^  graph = /q'; sed 's,^,  ,'; echo '}'; } | build_program
+# Builds the example under the heading $1, so that it plans for its arguments.
+build_for_arguments() {
+  block "$1" stet |
+    sed 's/affected_by(\[[^]]*\])/affected_by(Env.args().map(arg => "{arg}"))/' | build_program
 }
 
-prints_as_shown() {
-  ./example > printed
-  block "$1" text | diff - printed
-}
-
-limiting='Limiting a search'
 planning='Planning the work after a change'
 no_work='Leaving out what has no work'
 
-# Each example prints what's shown below it.
-block scc stet | build_program
-prints_as_shown scc
-block "$limiting" stet | build_program
-prints_as_shown "$limiting"
-block "$planning" stet | build_statements
-prints_as_shown "$planning"
-{ block "$no_work" stet; block "$planning" stet | sed 1d; } | build_statements
-prints_as_shown "$no_work"
+# Each example is a whole program, which prints what's shown below it.
+for example in 'Finding components' 'Limiting a search' "$planning" "$no_work"; do
+  block "$example" stet | build_program
+  ./example > printed
+  block "$example" text | diff - printed
+done
 
-# Here the example of planning is asked about its arguments.
-block "$planning" stet |
-  sed 's/affected_by(\[[^]]*\])/affected_by(Env.args().map(arg => "{arg}"))/' | build_statements
-
+# This answer is written out, so that it can't change along with the README.
+build_for_arguments "$planning"
 ./example Log log > printed
 diff - printed <<'END'
 unknown file: Log
@@ -54,12 +44,16 @@ stage 2: rebuilding app because log changed
    held up by loop 1
 END
 
-# Whatever it's asked, it reports each unknown key once, in order, and works through the rest.
+# Whatever an example of planning is asked, it reports each unknown key once, in order, and works
+# through the rest.
 keys='log orders Log mail'
-for a in $keys; do for b in $keys; do for c in $keys; do
-  known=$(printf '%s\n' $a $b $c | awk '/^(log|orders)$/')
-  printf '%s\n' $a $b $c | awk '/^(Log|mail)$/ && !seen[$0]++ { print "unknown file: " $0 }' > expected
-  ./example $known >> expected
-  ./example $a $b $c > printed
-  diff expected printed || { echo "asked about $a, $b and $c"; exit 1; }
-done; done; done
+for example in "$planning" "$no_work"; do
+  build_for_arguments "$example"
+  for a in $keys; do for b in $keys; do for c in $keys; do
+    known=$(printf '%s\n' $a $b $c | awk '/^(log|orders)$/')
+    printf '%s\n' $a $b $c | awk '/^(Log|mail)$/ && !seen[$0]++ { print "unknown file: " $0 }' > expected
+    ./example $known >> expected
+    ./example $a $b $c > printed
+    diff expected printed || { echo "$example: asked about $a, $b and $c"; exit 1; }
+  done; done; done
+done
